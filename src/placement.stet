@@ -1,0 +1,98 @@
+// Decides where records go: which side of a merger stays, and which nodes are asked for room.
+
+// Nodes are numbered from 0.
+pub type NodeId = Size
+
+// One of the two groups in a merger. Each node numbers its own groups.
+pub data Side { node: NodeId, group: Int, size: Size }
+
+pub type Merger { pub readonly larger: Side, pub readonly smaller: Side }
+  claim @larger.size >= @smaller.size
+
+// Of two groups of one size, the one on the lower-numbered node counts as the larger.
+pub fn Merger.of(a: Side, b: Side) -> Merger {
+  claim (result.larger, result.smaller) == (a, b) or (result.larger, result.smaller) == (b, a)
+  claim if a.size == b.size { result.larger.node <= result.smaller.node }
+
+  if a.size > b.size or (a.size == b.size and a.node <= b.node) {
+    Merger { larger: a, smaller: b }
+  } else {
+    Merger { larger: b, smaller: a }
+  }
+}
+
+// Orders the possible hosts by how few records would have to travel.
+pub fn Merger.round(self, node_count: Size) -> Round {
+  require @larger.node < node_count, @smaller.node < node_count, @larger.node != @smaller.node
+
+  claim result.refusals == 0 and result.node_count == node_count
+  claim result.host_after(0) == @larger.node and result.host_after(1) == @smaller.node
+
+  Round { first: @larger.node, second: @smaller.node, node_count, refusals: 0 }
+}
+
+// A request for room that passes from node to node. If they all refuse, it returns to the first.
+pub type Round {
+  first: NodeId,
+  second: NodeId,
+  pub readonly node_count: Size,
+  pub readonly refusals: Size,
+}
+  claim @first < @node_count and @second < @node_count and @refusals <= @node_count
+  claim @first != @second or @node_count == 1
+
+pub fn Round.starting_at(first: NodeId, node_count: Size) -> Round {
+  require first < node_count
+
+  claim result.refusals == 0 and result.node_count == node_count and result.host() == first
+
+  Round { first, second: (first + 1) % node_count, node_count, refusals: 0 }
+}
+
+// The node whose turn it is.
+pub fn Round.host(self) -> NodeId { @host_after(@refusals) }
+
+pub fn Round.is_refused_by_all(self) -> Bool { @refusals == @node_count }
+
+fn Round.host_after(self, refusals: Size) -> NodeId {
+  if refusals == 0 or refusals >= @node_count { return @first }
+
+  // Go around the ring from the second node, and skip the first.
+  steps = if refusals <= @steps_to(@first) { refusals - 1 } else { refusals }
+  if @second + steps < @node_count { @second + steps } else { @second + steps - @node_count }
+}
+
+fn Round.steps_to(self, node: NodeId) -> Int {
+  if node >= @second { node - @second } else { node + @node_count - @second }
+}
+
+pub type Answer = accept | pass_on(Round)
+
+// What the host says when it's asked to take in `incoming` records. Its `room` is negative if it's
+// already over capacity.
+pub fn Round.answer(self, room: Int, incoming: Size) -> Answer {
+  claim (result is :accept) == (incoming <= room or @refusals == @node_count)
+  claim if result is :pass_on(next) { next == Round { ..self, refusals: @refusals + 1 } }
+
+  if incoming <= room or @is_refused_by_all() { return :accept }
+  :pass_on(Round { ..self, refusals: @refusals + 1 })
+}
+
+// No node is overfilled until every node has had its turn, and then it's the first choice.
+pub proof fn overfilling_is_a_last_resort(round: Round, room: Int, incoming: Size, other: NodeId) {
+  require round.answer(room, incoming) is :accept, incoming > room, other < round.node_count
+
+  claim any turn in 0..round.refusals { round.host_after(turn) == other }
+  claim round.host() == round.host_after(0)
+
+  spec steps = round.steps_to(other)
+  spec turn = if other == round.first {
+    0
+  } else if steps < round.steps_to(round.first) {
+    steps + 1
+  } else {
+    steps
+  }
+
+  prove 0 <= turn < round.refusals and round.host_after(turn) == other
+}
