@@ -75,6 +75,26 @@ pub fn Shelf.remove(edit self, id: RecordId) -> Record {
   entry.record
 }
 
+// Replaces a record with a later version, and returns the one that it replaced.
+pub fn Shelf.revise(edit self, record: Record) -> Record? {
+  require @record(record.id) is not none
+
+  claim if (old self).record(record.id) is some(held) {
+    if record.version > held.version {
+      @record(record.id) == record and result == held
+    } else {
+      identical(self, old self) and result is none
+    }
+  }
+
+  claim every other: RecordId {
+    other == record.id or @record(other) == (old self).record(other)
+  }
+
+  if record.version <= @entries[record.id].record.version { return none }
+  replace(edit @entries[record.id].record, record)
+}
+
 pub fn Shelf.remove_group(edit self, group: GroupId) -> List<Record> {
   @ids_in(group).map(id => @remove(id))
 }
