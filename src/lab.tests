@@ -1,5 +1,6 @@
 // A few nodes whose messages are delivered by hand, in whatever order a test chooses.
 import ./messages { Message }
+import ./model
 import ./node { Node }
 import ./placement { NodeId, Round }
 import ./records { Record, RecordId }
@@ -14,7 +15,7 @@ pub type Lab {
 }
 
 pub fn Lab.new(capacities: [Size]) -> Lab {
-  Lab { nodes: List.filled_by(capacities.size, id => Node(id, capacities[id])) }
+  Lab { nodes: List.filled_by(capacities.size, id => Node(id, capacities.size, capacities[id])) }
 }
 
 // `line` is the record's id and then its identifiers.
@@ -60,7 +61,7 @@ fn Lab.deliver(edit self, at: Int) {
 
 pub fn Lab.settle(edit self) {
   while not @mail.is_empty() { @deliver(0) }
-  @expect_latest_versions()
+  @expect_settled()
 }
 
 // Each node's groups, as in "a+b c | d".
@@ -79,6 +80,9 @@ fn Lab.expect_each_record_once(self) {
   expect found.sorted() == @catalog.keys().sorted()
 }
 
-fn Lab.expect_latest_versions(self) {
+fn Lab.expect_settled(self) {
+  expect @nodes.all(node => node.is_idle())
   for record in @shelved() { expect record == @catalog[record.id] }
+  expected = model.expected_groups(@catalog.values().map(record => (record.id, record.identifiers)))
+  expect @nodes.flat_map(groups_on).sorted() == expected
 }

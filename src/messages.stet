@@ -1,20 +1,39 @@
 // What nodes say to each other.
-import ./placement { NodeId, Round }
-import ./records { Record, RecordId }
+import ./placement { Merger, NodeId, Round, Side }
+import ./records { Identifier, Record, RecordId }
+import ./registry { Notice }
+import ./shelf { GroupId }
 
 pub data Envelope { to: NodeId, message: Message }
 
 pub type Message =
-  | admit(Record, Round)      // A new record looks for a node with room.
-  | about(RecordId, Request)  // This follows the record from any node where it has been.
+  | admit(Record, Round)          // A new record looks for a node with room.
+  | about(RecordId, Request)      // This follows the record from any node where it has been.
+  | notify(Notice, home: NodeId)  // for an identifier's registrar
+  | find_host(Merger, Round)      // Both groups are locked, and need a node with room.
+  | fetch(GroupId, Destination)   // The host has set room aside for this group.
+  | parcel(into: GroupId, List<Record>)
+  | release(GroupId)  // The group stays as it is, and can be unlocked.
 
 // What can be asked of the node that holds a record.
-pub type Request = | correct(Record)
+pub type Request =
+  | correct(Record)
+  | link(Identifier, Sighting)  // That other record has this identifier too.
+  | propose(Proposal)
+
+// A record, and a node where it has been.
+pub data Sighting { record: RecordId, node: NodeId }
+
+// A locked group offers to merge, because this record of its own has the identifier.
+pub data Proposal { side: Side, record: RecordId, identifier: Identifier }
+
+pub data Destination { node: NodeId, group: GroupId }
 
 // The records that exist only in this message.
 pub fn Message.cargo(self) -> List<RecordId> {
   match self {
     :admit(record, _) => [record.id]
-    :about(_, _) => []
+    :parcel(_, records) => records.map(record => record.id)
+    :about(_, _) | :notify(_, _) | :find_host(_, _) | :fetch(_, _) | :release(_) => []
   }
 }

@@ -2,18 +2,34 @@
 //
 // A node takes one message at a time, and answers with the messages to send. It counts on those
 // from each sender arriving once and in order, but on no order between senders.
-import ./messages { Envelope, Message, Request }
-import ./placement { NodeId, Round }
-import ./records { Record, RecordId }
-import ./shelf { Shelf }
+import ./messages { Destination, Envelope, Message, Proposal, Request, Sighting }
+import ./placement { Merger, NodeId, Round, Side }
+import ./records { Identifier, Record, RecordId }
+import ./registry { Holders, Notice, registrar_of }
+import ./shelf { GroupId, Shelf }
+
+part mergers
 
 pub type Node {
   id: NodeId,
+  node_count: Size,
   pub readonly capacity: Size,
   pub readonly shelf: Shelf,
 
   // Where each record went when it last left. What's forwarded arrives after the record does.
   forwarding: Map<RecordId, NodeId> = Map(),
+
+  // As a registrar: who holds each identifier, and a node where each of those records has been.
+  holders: Map<Identifier, Holders> = Map(),
+  sightings: Map<RecordId, NodeId> = Map(),
+
+  // A group takes part in one merger at a time. Requests that would change it wait their turn.
+  locked: Set<GroupId> = Set(),
+  postponed: Map<GroupId, Deque<(RecordId, Request)>> = Map(),
+
+  // How many records are on their way to each group here, and in all.
+  awaited: Map<GroupId, Size> = Map(),
+  reserved: Size = 0,
 }
 
 // What a node does in answer to one message.
@@ -22,7 +38,9 @@ pub data Step { sends: List<Envelope> = [] }
 // A step in progress. A node handles its messages to itself within the step.
 data Work { step: Step = Step {}, local: Deque<Message> = Deque() }
 
-pub fn Node.new(id: NodeId, capacity: Size) -> Node { Node { id, capacity, shelf: Shelf() } }
+pub fn Node.new(id: NodeId, node_count: Size, capacity: Size) -> Node {
+  Node { id, node_count, capacity, shelf: Shelf() }
+}
 
 pub fn Node.receive(edit self, take message: Message) -> Step {
   var work = Work {}
@@ -35,6 +53,11 @@ fn Node.handle(edit self, message: Message, edit work: Work) {
   match message {
     :admit(record, round) => @admit(record, round, edit work)
     :about(id, request) => @route(id, request, edit work)
+    :notify(notice, home) => @register(notice, home, edit work)
+    :find_host(merger, round) => @consider_hosting(merger, round, edit work)
+    :fetch(group, destination) => @ship(group, destination, edit work)
+    :parcel(into, records) => @unpack(into, records, edit work)
+    :release(group) => @unlock(group, edit work)
   }
 }
 
@@ -47,7 +70,7 @@ fn Node.send(self, to: NodeId, take message: Message, edit work: Work) {
 }
 
 // This is negative if the node is over capacity.
-fn Node.room(self) -> Int { @capacity - @shelf.record_count() }
+fn Node.room(self) -> Int { @capacity - @shelf.record_count() - @reserved }
 
 fn Node.admit(edit self, record: Record, round: Round, edit work: Work) {
   if round.answer(@room(), incoming: 1) is :pass_on(next) {
@@ -58,20 +81,63 @@ fn Node.admit(edit self, record: Record, round: Round, edit work: Work) {
 
   group = @shelf.new_group()
   @shelf.add(group, record)
+  @announce(record, record.identifiers, is_held: true, edit work)
+}
+
+// Tells their registrars that a record has gained or lost these identifiers.
+fn Node.announce(self, record: Record, identifiers: [Identifier], is_held: Bool, edit work: Work) {
+  for identifier in identifiers {
+    notice = Notice { identifier, record: record.id, version: record.version, is_held }
+    @send(registrar_of(identifier, @node_count), :notify(notice, @id), edit work)
+  }
+}
+
+fn Node.register(edit self, notice: Notice, home: NodeId, edit work: Work) {
+  @sightings[notice.record] = home
+  introductions = @holders.get_or_insert(notice.identifier, Holders()).update(notice)
+  for (earlier, later) in introductions {
+    other = Sighting { record: earlier, node: @sightings[earlier] }
+    @send(@sightings[later], :about(later, :link(notice.identifier, other)), edit work)
+  }
 }
 
 fn Node.route(edit self, id: RecordId, request: Request, edit work: Work) {
-  if @shelf.group_of(id) is none {
+  group = @shelf.group_of(id) else {
     @send(@forwarding[id], :about(id, request), edit work)
     return
   }
 
   match request {
-    :correct(record) => @correct(record)
+    :propose(proposal) => @answer_proposal(id, group, proposal, edit work)
+    :correct(_) | :link(_, _) if @locked.has(group) => @postpone(group, id, request)
+    :correct(record) => @correct(record, edit work)
+    :link(identifier, other) => @follow_link(id, group, identifier, other, edit work)
   }
 }
 
-fn Node.correct(edit self, record: Record) {
+fn Node.postpone(edit self, group: GroupId, id: RecordId, take request: Request) {
+  @postponed.get_or_insert(group, Deque()).push_back((id, request))
+}
+
+// Takes up the postponed requests in order, until one of them locks the group again.
+fn Node.unlock(edit self, group: GroupId, edit work: Work) {
+  @locked.swap_remove(group)
+  while not @locked.has(group) and @postponed.has(group) {
+    match @postponed[group].pop_front() {
+      some((id, request)) => @route(id, request, edit work)
+      none => @postponed.swap_remove(group)
+    }
+  }
+}
+
+fn Node.correct(edit self, record: Record, edit work: Work) {
   // A correction that had to chase the record may have been overtaken by a later one.
-  _ = @shelf.revise(record)
+  previous = @shelf.revise(record) else return
+  gained = Set.of(record.identifiers).difference(Set.of(previous.identifiers))
+  @announce(record, gained.keys(), is_held: true, edit work)
+}
+
+// True if the node isn't in the middle of anything.
+pub fn Node.is_idle(self) -> Bool {
+  @locked.is_empty() and @postponed.is_empty() and @reserved == 0
 }

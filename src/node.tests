@@ -14,3 +14,49 @@ test "a correction follows a record that was passed on" {
   lab.settle()
   expect lab.layout() == " |  | a"
 }
+
+// Node 0 has a group of two and node 1 has a group of three.
+fn two_groups(capacities: [Size]) -> Lab {
+  var lab = Lab(capacities)
+  lab.add(0, "a x, b x")
+  lab.add(1, "c y, d y, e y")
+  lab.settle()
+  lab
+}
+
+fn layout_after_linking(capacities: [Size]) -> Text {
+  var lab = two_groups(capacities)
+  lab.correct(each("a x y", "c x y"))
+  lab.settle()
+  lab.layout()
+}
+
+test "the smaller group moves, whichever side finds the link" {
+  expect layout_after_linking([9, 5, 9]) == " | a+b+c+d+e | "
+}
+
+test "the larger group moves if its node lacks room" {
+  expect layout_after_linking([5, 4, 9]) == "a+b+c+d+e |  | "
+}
+
+test "both groups move if only a third node has room" {
+  expect layout_after_linking([4, 4, 5]) == " |  | a+b+c+d+e"
+}
+
+test "the smaller group moves anyway if no node has room" {
+  expect layout_after_linking([4, 4, 4]) == " | a+b+c+d+e | "
+}
+
+test "groups on one node merge there, even if it's full" {
+  var lab = Lab([2, 9])
+  lab.add(0, "a x, b x")
+  lab.settle()
+  expect lab.layout() == "a+b | "
+}
+
+test "one new record can connect groups on three nodes" {
+  var lab = two_groups([9, 9, 9])
+  lab.add(2, "f z, g y x z")
+  lab.settle()
+  expect lab.layout().contains("a+b+c+d+e+f+g")
+}

@@ -6,6 +6,17 @@ pub type NodeId = Size
 // One of the two groups in a merger. Each node numbers its own groups.
 pub data Side { node: NodeId, group: Int, size: Size }
 
+// A locked group may only wait for one that's later in a fixed order, so waits can't form a cycle.
+pub fn Side.may_wait_for(self, other: Side) -> Bool { (@node, @group) < (other.node, other.group) }
+
+pub proof fn waits_form_no_cycle(a: Side, b: Side, c: Side) {
+  claim not a.may_wait_for(Side { ..a, size: b.size })
+  claim if a.may_wait_for(b) and b.may_wait_for(c) { a.may_wait_for(c) }
+
+  // Two groups never both have to back off.
+  claim (a.node, a.group) == (b.node, b.group) or a.may_wait_for(b) or b.may_wait_for(a)
+}
+
 pub type Merger { pub readonly larger: Side, pub readonly smaller: Side }
   claim @larger.size >= @smaller.size
 
@@ -19,6 +30,18 @@ pub fn Merger.of(a: Side, b: Side) -> Merger {
   } else {
     Merger { larger: b, smaller: a }
   }
+}
+
+// The groups that have to travel if this node is the host.
+pub fn Merger.movers(self, host: NodeId) -> List<Side> {
+  claim if host == @larger.node and host != @smaller.node { result == [@smaller] }
+
+  [@larger, @smaller].filter(side => side.node != host)
+}
+
+// The group that stays put if this node is the host.
+pub fn Merger.group_on(self, host: NodeId) -> Int? {
+  [@larger, @smaller].first_where(side => side.node == host)?.group
 }
 
 // Orders the possible hosts by how few records would have to travel.

@@ -1,0 +1,108 @@
+// How two groups become one:
+//
+// 1. A registrar reports a link to one of its records, whose node locks that group and proposes.
+// 2. The other record's node locks its group too. Neither size can change from here on.
+// 3. Nodes are asked in turn to host the merger. The first with room sets it aside.
+// 4. The host fetches the group or groups that are elsewhere, and unlocks when all have arrived.
+part of node
+
+fn Node.follow_link(
+  edit self,
+  id: RecordId,
+  group: GroupId,
+  identifier: Identifier,
+  other: Sighting,
+  edit work: Work,
+) {
+  if @is_moot(id, identifier, other.record) { return }
+
+  @locked.add(group)
+  proposal = Proposal { side: @side(group), record: id, identifier }
+  @send(other.node, :about(other.record, :propose(proposal)), edit work)
+}
+
+// A link is moot if our record has lost the identifier since, or is already with the other.
+fn Node.is_moot(self, ours: RecordId, identifier: Identifier, other: RecordId) -> Bool {
+  record = @shelf.record(ours) else panic("a request is only answered where its record is")
+  not record.identifiers.has(identifier) or @shelf.group_of(ours) == @shelf.group_of(other)
+}
+
+fn Node.side(self, group: GroupId) -> Side {
+  Side { node: @id, group, size: @shelf.size_of(group) }
+}
+
+fn Node.answer_proposal(
+  edit self,
+  id: RecordId,
+  group: GroupId,
+  proposal: Proposal,
+  edit work: Work,
+) {
+  ours = @side(group)
+  theirs = proposal.side
+  if @is_moot(id, proposal.identifier, proposal.record) {
+    @send(theirs.node, :release(theirs.group), edit work)
+  } else if not @locked.has(group) {
+    @begin_merger(Merger.of(ours, theirs), group, edit work)
+  } else if theirs.may_wait_for(ours) {
+    @postpone(group, id, :propose(proposal))
+  } else {
+    // They back off. We'll propose to them instead, since we're allowed to wait.
+    @send(theirs.node, :release(theirs.group), edit work)
+    proposer = Sighting { record: proposal.record, node: theirs.node }
+    @postpone(group, id, :link(proposal.identifier, proposer))
+  }
+}
+
+fn Node.begin_merger(edit self, merger: Merger, ours: GroupId, edit work: Work) {
+  @locked.add(ours)
+  if merger.larger.node == merger.smaller.node {
+    @shelf.merge(merger.smaller.group, into: merger.larger.group)
+    @unlock(merger.larger.group, edit work)
+    @unlock(merger.smaller.group, edit work)
+  } else {
+    round = merger.round(@node_count)
+    @send(round.host(), :find_host(merger, round), edit work)
+  }
+}
+
+fn Node.consider_hosting(edit self, merger: Merger, round: Round, edit work: Work) {
+  movers = merger.movers(@id)
+  match round.answer(@room(), incoming: movers.sum(side => side.size)) {
+    :pass_on(next) => @send(next.host(), :find_host(merger, next), edit work)
+    :accept => {
+      into = merger.group_on(@id) else @shelf.new_group()
+      @fetch(movers, into, edit work)
+    }
+  }
+}
+
+// Sets room aside for these groups, and sends for them.
+fn Node.fetch(edit self, movers: [Side], into: GroupId, edit work: Work) {
+  @locked.add(into)
+  for side in movers {
+    @awaited.get_or_insert(into, 0) += side.size
+    @reserved += side.size
+    @send(side.node, :fetch(side.group, Destination { node: @id, group: into }), edit work)
+  }
+}
+
+// The records leave the shelf and enter the parcel in one step, so they're never in both.
+fn Node.ship(edit self, group: GroupId, to: Destination, edit work: Work) {
+  records = @shelf.remove_group(group)
+  for record in records { @forwarding[record.id] = to.node }
+  @send(to.node, :parcel(to.group, records), edit work)
+
+  // This has to come last, so that the postponed requests travel behind the parcel.
+  @unlock(group, edit work)
+}
+
+fn Node.unpack(edit self, into: GroupId, records: [Record], edit work: Work) {
+  for record in records { @shelf.add(into, record) }
+  @reserved -= records.size
+  @awaited[into] -= records.size
+  if @awaited[into] == 0 {
+    @awaited.swap_remove(into)
+    @unlock(into, edit work)
+  }
+}
