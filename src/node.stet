@@ -110,7 +110,7 @@ fn Node.route(edit self, id: RecordId, request: Request, edit work: Work) {
   match request {
     :propose(proposal) => @answer_proposal(id, group, proposal, edit work)
     :correct(_) | :link(_, _) if @locked.has(group) => @postpone(group, id, request)
-    :correct(record) => @correct(record, edit work)
+    :correct(record) => @correct(record, group, edit work)
     :link(identifier, other) => @follow_link(id, group, identifier, other, edit work)
   }
 }
@@ -130,11 +130,15 @@ fn Node.unlock(edit self, group: GroupId, edit work: Work) {
   }
 }
 
-fn Node.correct(edit self, record: Record, edit work: Work) {
+fn Node.correct(edit self, record: Record, group: GroupId, edit work: Work) {
   // A correction that had to chase the record may have been overtaken by a later one.
   previous = @shelf.revise(record) else return
-  gained = Set.of(record.identifiers).difference(Set.of(previous.identifiers))
-  @announce(record, gained.keys(), is_held: true, edit work)
+  withdrawn = previous.identifiers_not_in(record)
+  @announce(record, withdrawn, is_held: false, edit work)
+  @announce(record, record.identifiers_not_in(previous), is_held: true, edit work)
+
+  // The whole group is here, so it can be split without asking any other node.
+  if not withdrawn.is_empty() { _ = @shelf.split(group) }
 }
 
 // True if the node isn't in the middle of anything.

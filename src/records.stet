@@ -12,6 +12,10 @@ pub data Record {
   version: Int = 1,  // Each correction has a higher one, so a late arrival can be recognized.
 }
 
+pub fn Record.identifiers_not_in(self, other: Record) -> List<Identifier> {
+  Set.of(@identifiers).difference(Set.of(other.identifiers)).into_list()
+}
+
 // Divides records into the sets that their identifiers connect.
 pub fn connected_sets(records: [Record]) -> List<List<Record>> {
   // No record is dropped or repeated.
