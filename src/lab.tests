@@ -1,4 +1,5 @@
 // A few nodes whose messages are delivered by hand, in whatever order a test chooses.
+import random
 import ./messages { Message }
 import ./model
 import ./node { Node }
@@ -12,6 +13,8 @@ pub type Lab {
   mail: List<Letter> = [],
   catalog: Map<RecordId, Record> = Map(),  // the latest version of each record
   added_at: Map<RecordId, NodeId> = Map(),
+  refused: Set<(NodeId, Int)> = Set(),  // groups in a merger that the larger one's node turned down
+  overfilled: Set<NodeId> = Set(),      // nodes that had to take what every node had refused
 }
 
 pub fn Lab.new(capacities: [Size]) -> Lab {
@@ -51,12 +54,53 @@ pub fn Lab.correct(edit self, line: Str) {
 
 fn Lab.deliver(edit self, at: Int) {
   letter = @mail.remove(at)
+  sent_from = @mail.size
   step = @nodes[letter.to].receive(letter.message)
   for sent in step.sends {
     @mail.push(Letter { from: letter.to, to: sent.to, message: sent.message })
   }
 
   @expect_each_record_once()
+  for sent in copy @mail[sent_from..] { @expect_fair(sent) }
+  @expect_within_capacity(letter)
+}
+
+// The letters that could arrive next, which are the oldest between each pair of nodes.
+fn Lab.deliverable(self) -> List<Int> {
+  var pairs = Set<(NodeId, NodeId)>(), found = List<Int>()
+  for at, letter in @mail {
+    if pairs.add((letter.from, letter.to)) { found.push(at) }
+  }
+
+  found
+}
+
+pub fn Lab.deliver_at_random(edit self, count: Int, edit rng: random.Rng) {
+  for _ in 0..count { @deliver(rng.choice(@deliverable()) else return) }
+}
+
+// Settles in every possible order, and returns the layouts that can result.
+pub fn Lab.every_outcome(self) -> List<Text> {
+  // Nodes are deterministic, so the order of the senders that each has heard from fixes the state.
+  var seen = Set<List<List<NodeId>>>(), layouts = Set<Text>()
+  var stack: List<(Lab, List<List<NodeId>>)> = [(self, List.filled(@nodes.size, List<NodeId>()))]
+  while stack.pop() is some((lab, heard)) {
+    if lab.mail.is_empty() {
+      lab.expect_settled()
+      layouts.add(lab.layout())
+    }
+
+    for at in lab.deliverable() {
+      var next_heard = copy heard
+      next_heard[lab.mail[at].to].push(lab.mail[at].from)
+      if not seen.add(next_heard) { continue }
+      var next = copy lab
+      next.deliver(at)
+      stack.push((next, next_heard))
+    }
+  }
+
+  layouts.keys().sorted()
 }
 
 pub fn Lab.settle(edit self) {
@@ -78,6 +122,52 @@ fn Lab.shelved(self) -> List<Record> {
 fn Lab.expect_each_record_once(self) {
   found = @shelved().map(record => record.id) + @mail.flat_map(letter => letter.message.cargo())
   expect found.sorted() == @catalog.keys().sorted()
+}
+
+// The records that a node holds or has sent for, counted from the mail and not from its own books.
+fn Lab.commitments(self, node: NodeId) -> Int {
+  @nodes[node].shelf.record_count() + @mail.sum(letter => match letter.message {
+    :fetch(group, _) if letter.from == node => @nodes[letter.to].shelf.size_of(group)
+    :parcel(_, records) if letter.to == node => records.size
+    else => 0
+  })
+}
+
+// Judges a node's decision about a merger by the groups' true sizes at this moment.
+fn Lab.expect_fair(edit self, sent: Letter) {
+  match sent.message {
+    :find_host(merger, round) if round.refusals > 0 => {
+      sides = [merger.larger, merger.smaller]
+      sizes = sides.map(side => @nodes[side.node].shelf.size_of(side.group))
+      expect sizes == [merger.larger.size, merger.smaller.size] and sizes[0] >= sizes[1]
+      needed = sides.filter(side => side.node != sent.from).sum(side => side.size)
+      expect @commitments(sent.from) + needed > @nodes[sent.from].capacity
+      if sent.from == merger.larger.node {
+        for side in sides { @refused.add((side.node, side.group)) }
+      }
+    }
+    :fetch(group, destination) => {
+      if not @refused.swap_remove((sent.to, group)) {
+        expect @nodes[sent.to].shelf.size_of(group)
+          <= @nodes[sent.from].shelf.size_of(destination.group)
+      }
+
+      @refused.swap_remove((sent.from, destination.group))
+    }
+    else => {}
+  }
+}
+
+fn Lab.expect_within_capacity(edit self, received: Letter) {
+  match received.message {
+    :admit(_, round) | :find_host(_, round) if round.refusals == @nodes.size =>
+      @overfilled.add(received.to)
+    else => {}
+  }
+
+  // A lone node refuses by a message to itself, which never reaches the mail.
+  if @overfilled.has(received.to) or @nodes.size == 1 { return }
+  expect @commitments(received.to) <= @nodes[received.to].capacity
 }
 
 fn Lab.expect_settled(self) {

@@ -1,3 +1,4 @@
+import random
 import ./lab { Lab }
 
 test "a full node passes a new record on, and keeps it if every node is full" {
@@ -87,4 +88,71 @@ test "one correction can take a record from one group to another" {
   lab.correct("c x")
   lab.settle()
   expect lab.layout() == "a+b+c | d+e"
+}
+
+test "in every order: two groups that propose to each other at once merge just once" {
+  var lab = two_groups([9, 9])
+  lab.correct("a x y")
+  lab.correct("c x y")
+  expect lab.every_outcome() == [" | a+b+c+d+e"]
+}
+
+test "in every order: three groups that propose in a circle don't deadlock" {
+  var lab = Lab(List.filled(3, each(1, 9)))
+  for node, line in ["a x", "b y", "c z"] { lab.add(node, line) }
+  lab.settle()
+  for line in ["a x y", "b y z", "c z x"] { lab.correct(line) }
+  expect lab.every_outcome() == [" | a+b+c | ", "a+b+c |  | "]
+}
+
+test "in every order: two mergers don't both get a node's last free place" {
+  var lab = Lab([5, 9, 9])
+  lab.add(0, "a x, b x, c y, d y")
+  lab.settle()
+  lab.add(1, "e x")
+  lab.add(2, "f y")
+  expect lab.every_outcome() == ["a+b+e |  | c+d+f", "c+d+f | a+b+e | "]
+}
+
+test "in every order: a link that's withdrawn during its merger leaves two groups" {
+  var lab = two_groups([9, 9, 9])
+  lab.correct("a x y")
+  lab.correct("a x")
+  expect lab.every_outcome() == [" | a+b c+d+e | ", "a+b | c+d+e | "]
+}
+
+test "in every order: a link that's withdrawn and restored leaves one group" {
+  var lab = two_groups([9, 9, 9])
+  for line in ["a x y", "a x", "a x y"] { lab.correct(line) }
+  expect lab.every_outcome() == [" | a+b+c+d+e | "]
+}
+
+test "in every order: holders find each other when the one between them withdraws" {
+  var lab = Lab([9, 9, 9])
+  for node, line in ["a x", "b x", "c x"] { lab.add(node, line) }
+  lab.correct("b")
+  expect lab.every_outcome().all(layout => layout.contains("a+c"))
+}
+
+// The lab checks the rules after each delivery, and compares the settled groups with the model's.
+test "random catalogs keep the rules in random orders" (seed: u64) {
+  var rng = random.new(seed)
+  node_count = rng.between(1, 5)
+  identifier_count = rng.between(2, 14)
+  var lab = Lab(List.filled_by(node_count, _ => rng.below(14))), added = 0
+  for _ in 0..40 {
+    identifiers = List.filled_by(rng.below(4), _ => "i{rng.below(identifier_count)}").join(" ")
+    if added == 0 or rng.chance(0.4) {
+      lab.add(rng.below(node_count), "r{added} {identifiers}")
+      added += 1
+    } else {
+      lab.correct("r{rng.below(added)} {identifiers}")
+    }
+
+    lab.deliver_at_random(rng.below(12), edit rng)
+    if rng.chance(0.05) { lab.settle() }
+  }
+
+  lab.deliver_at_random(100_000, edit rng)
+  lab.settle()
 }
