@@ -1,0 +1,22 @@
+import random
+
+test "messages arrive once and in order, despite loss, repeats, reordering and crashes" (
+  seed: u64,
+) {
+  var rng = random.new(seed), ends = [Transport(0), Transport(1)]
+  var wire = List<Packet>(), received = List<Message>()
+  sent = List.filled_by(rng.below(3 * window), n => Message.release(n))
+  for message in sent { ends[0].send(1, message, edit wire) }
+  expect wire.size == min(sent.size, window)
+
+  while ends[0].has_unconfirmed() or not wire.is_empty() {
+    if wire.is_empty() { ends[0].resend(edit wire) }
+    packet = wire.swap_remove(rng.below(wire.size))
+    if rng.chance(0.2) { continue }
+    if rng.chance(0.2) { wire.push(packet) }
+    received.append(ends[packet.to].receive(packet, edit wire))
+    if rng.chance(0.05) { ends[packet.to].lose_memory() }
+  }
+
+  expect received == sent
+}
