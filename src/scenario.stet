@@ -1,0 +1,115 @@
+// Reads a scenario: which nodes there are, and what happens to them.
+import ./placement { NodeId }
+import ./records { Identifier, Record, RecordId }
+
+pub data Scenario { nodes: List<NodeSpec>, actions: List<Action> }
+
+pub data NodeSpec { name: Text, capacity: Size }
+
+// Catalogers don't know where a record has moved to, so they write to the node that it was added
+// at.
+pub type Action =
+  | add(Record, via: NodeId)
+  | correct(Record, via: NodeId)
+  | wait(ticks: u32)
+  | settle
+
+pub data Invalid { message: Text }
+
+pub fn parse(text: Str) -> Scenario {
+  var parser = Parser {}
+  for index, line in text.lines() {
+    parser.read_line(line) catch e { fail Invalid { message: "line {index + 1}: {e.message}" } }
+  }
+
+  if parser.capacities.is_empty() { fail Invalid { message: "the scenario has no nodes" } }
+  nodes = parser.capacities.map((name, capacity) => NodeSpec { name, capacity })
+  Scenario { nodes, actions: parser.actions }
+}
+
+data Added { via: NodeId, version: Int }
+
+data Parser {
+  capacities: Map<Text, Size> = Map(),  // A node's position here is its id.
+  added: Map<RecordId, Added> = Map(),
+  actions: List<Action> = [],
+}
+
+table Keyword | usage: Str {
+  node        | "node NAME CAPACITY"
+  add         | "add RECORD NODE [IDENTIFIER...]"
+  correct     | "correct RECORD [IDENTIFIER...]"
+  wait        | "wait TICKS"
+  settle      | "settle"
+}
+
+fn Parser.read_line(edit self, line: Str) {
+  words = words_before_comment(line)
+  first = words.first() else return
+  keyword = Keyword.from_name(first) else {
+    known = Keyword.all.map(each => each.name).join(", ")
+    fail Invalid { message: "\"{first}\" isn't one of {known}" }
+  }
+
+  match (keyword, words[1..]) {
+    (:node, [name, capacity]) => @declare_node(name, parse_number(capacity))
+    (:add, [id, node, ..]) => @add(id, @node_named(node), words[3..])
+    (:correct, [id, ..]) => @correct(id, words[2..])
+    (:wait, [ticks]) => @actions.push(:wait(parse_number(ticks)))
+    (:settle, []) => @actions.push(:settle)
+    else => fail Invalid { message: "expected {keyword.usage}" }
+  }
+}
+
+fn words_before_comment(line: Str) -> List<Text> {
+  var words = List<Text>()
+  for word in line.words() {
+    if word.starts_with("#") { break }
+    if word.chars.any(char => char.is_unsafe_to_print()) {
+      fail Invalid { message: "a word has a control character in it" }
+    }
+
+    words.push(word)
+  }
+
+  words
+}
+
+fn parse_number(word: Str) -> u32 {
+  if word.to_u64() is some(wide) and u32.of(wide) is some(number) { return number }
+  fail Invalid { message: "\"{word}\" isn't a number from 0 to {u32.max_value()}" }
+}
+
+fn Parser.declare_node(edit self, name: Text, capacity: Size) {
+  if not @actions.is_empty() { fail Invalid { message: "the nodes have to come first" } }
+  if @capacities.has(name) {
+    fail Invalid { message: "there's already a node \"{name}\"" }
+  }
+
+  @capacities[name] = capacity
+}
+
+fn Parser.node_named(self, name: Str) -> NodeId {
+  @capacities.position(name) else fail Invalid { message: "there's no node \"{name}\"" }
+}
+
+fn Parser.record_named(self, id: Str) -> edit Added fails Invalid {
+  @added.get(id) else fail Invalid { message: "no record \"{id}\" has been added" }
+}
+
+fn Parser.add(edit self, id: RecordId, via: NodeId, identifiers: [Identifier]) {
+  if @added.has(id) {
+    fail Invalid { message: "there's already a record \"{id}\"" }
+  }
+
+  record = Record { id, identifiers }
+  @added[id] = Added { via, version: record.version }
+  @actions.push(:add(record, via))
+}
+
+fn Parser.correct(edit self, id: RecordId, identifiers: [Identifier]) {
+  edit added = @record_named(id)
+  added.version += 1
+  action = Action.correct(Record { id, identifiers, version: added.version }, added.via)
+  @actions.push(action)
+}

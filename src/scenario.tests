@@ -1,0 +1,41 @@
+test "reads each kind of line, and skips comments" {
+  scenario = parse("""
+    # Two nodes
+    node east 5
+    node west 0
+
+    add emma west isbn:1 call#2  # a comment
+    wait 20
+    correct emma
+    settle
+    """)
+
+  expect scenario.nodes
+    == [NodeSpec { name: "east", capacity: 5 }, NodeSpec { name: "west", capacity: 0 }]
+  expect scenario.actions == [
+    :add(Record { id: "emma", identifiers: ["isbn:1", "call#2"], version: 1 }, 1),
+    :wait(20),
+    :correct(Record { id: "emma", identifiers: [], version: 2 }, 1),
+    :settle,
+  ]
+}
+
+fn complaint(text: Str) -> Text {
+  _ = parse(text) catch e { return e.message }
+  "none"
+}
+
+test complaint {
+  ""                           => "the scenario has no nodes"
+  "node a"                     => "line 1: expected node NAME CAPACITY"
+  "node a -1"                  => `line 1: "-1" isn't a number from 0 to 4294967295`
+  "node a 4294967296"          => `line 1: "4294967296" isn't a number from 0 to 4294967295`
+  "node a 1\nnode a 2"         => `line 2: there's already a node "a"`
+  "node a 1\nsettle\nnode b 1" => "line 3: the nodes have to come first"
+  "node a 1\nadd r b"          => `line 2: there's no node "b"`
+  "node a 1\nadd r a\nadd r a" => `line 3: there's already a record "r"`
+  "node a 1\ncorrect r x"      => `line 2: no record "r" has been added`
+  "node a\u{1b} 1"             => "line 1: a word has a control character in it"
+}
+
+expect complaint("burn r").starts_with(`line 1: "burn" isn't one of node, add, `)
