@@ -67,6 +67,13 @@ pub fn Transport.lose_memory(edit self) {
   for _, edit peer in @peers { peer.inbox.lose_memory() }
 }
 
+// The saved messages that `receiver` hasn't acted on yet. Only an observer of both ends can tell.
+pub fn Transport.undelivered(self, receiver: Transport) -> List<Message> {
+  peer = @peers.get(receiver.address) else return []
+  delivered = receiver.peers.get(@address)?.inbox.delivered else 0
+  List.filled_by(peer.outbox.end() - delivered, at => peer.outbox.message(delivered + at))
+}
+
 fn Transport.meet(edit self, peer: NodeId) {
   if not @peers.has(peer) { @peers[peer] = Peer { outbox: Outbox(), inbox: Inbox() } }
 }

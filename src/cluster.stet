@@ -1,0 +1,149 @@
+// Simulates the nodes, the catalogers' desk and the network between them. A seed fixes the run.
+import random
+import ./messages { Message }
+import ./node { Node }
+import ./placement { NodeId, Round }
+import ./scenario { Action, NodeSpec }
+import ./transport { Packet, Transport }
+
+pub type Percent = Int where 0 <= it <= 100
+
+// Nothing could settle if every packet were lost.
+pub type LossPercent = Int where 0 <= it <= 99
+
+pub type Delay = u32 where it >= 1
+
+pub data Faults { loss: LossPercent = 0, repeats: Percent = 0, max_delay: Delay = 1 }
+
+pub data Totals { packets: Int = 0, lost: Int = 0, repeated: Int = 0, reordered: Int = 0 }
+
+type Happening = arrival(Packet) | resend_timer(NodeId)
+
+data Scheduled { time: Int, serial: Int, happening: Happening }
+
+fn is_sooner(a: Scheduled, b: Scheduled) -> Bool { (a.time, a.serial) < (b.time, b.serial) }
+
+data Machine { transport: Transport, has_timer: Bool = false }
+
+pub type Cluster {
+  pub readonly nodes: List<Node>,
+  machines: List<Machine>,  // one for each node, and then the desk
+  faults: Faults,
+  rng: random.Rng,
+  pub readonly now: Int = 0,
+  agenda: Heap<Scheduled> = Heap(),
+  scheduled_count: Int = 0,
+  newest_arrived: Map<(NodeId, NodeId), Int> = Map(),  // by serial, to notice reordering
+  pub readonly totals: Totals = Totals {},
+}
+
+pub fn Cluster.new(specs: [NodeSpec], faults: Faults, seed: Int) -> Cluster {
+  Cluster {
+    nodes: List.filled_by(specs.size, id => Node(id, specs.size, specs[id].capacity)),
+    machines: List.filled_by(specs.size + 1, id => Machine { transport: Transport(id) }),
+    faults,
+    rng: random.new(seed),
+  }
+}
+
+// Plays the actions and lets the work settle. It calls `watch` after each thing that happens.
+pub fn Cluster.run<E>(edit self, actions: [Action], watch: fn(Cluster) fails E) {
+  for action in actions {
+    match action {
+      :add(record, via) => @submit(via, :admit(record, Round.starting_at(via, @nodes.size)))
+      :correct(record, via) => @submit(via, :about(record.id, :correct(record)))
+      :wait(ticks) => @advance(until: @now + ticks, watch)
+      :settle => @advance(until: none, watch)
+    }
+  }
+
+  @advance(until: none, watch)
+}
+
+fn Cluster.desk(self) -> NodeId { @nodes.size }
+
+fn Cluster.submit(edit self, to: NodeId, take message: Message) {
+  var wire = List<Packet>()
+  @machines[@desk()].transport.send(to, message, edit wire)
+  @transmit(@desk(), wire)
+}
+
+fn Cluster.advance<E>(edit self, until: Int?, watch: fn(Cluster) fails E) {
+  while @pop_due(until) is some(next) {
+    @now = next.time
+    match next.happening {
+      :arrival(packet) => @arrive(packet, next.serial)
+      :resend_timer(address) => @resend(address)
+    }
+
+    watch(self)
+  }
+
+  if until is some(time) { @now = time }
+}
+
+fn Cluster.pop_due(edit self, until: Int?) -> Scheduled? {
+  if until is some(time) and (try @agenda.peek()).time > time { return none }
+  @agenda.pop(is_sooner)
+}
+
+fn Cluster.arrive(edit self, packet: Packet, serial: Int) {
+  edit newest = @newest_arrived.get_or_insert((packet.from, packet.to), serial)
+  if serial < newest { @totals.reordered += 1 } else { newest = serial }
+
+  var wire = List<Packet>()
+  due = @machines[packet.to].transport.receive(packet, edit wire)
+  for message in due { @deliver(packet.to, message, edit wire) }
+  @transmit(packet.to, wire)
+}
+
+fn Cluster.deliver(edit self, to: NodeId, message: Message, edit wire: List<Packet>) {
+  step = @nodes[to].receive(message)
+  for sent in step.sends {
+    @machines[to].transport.send(sent.to, sent.message, edit wire)
+  }
+}
+
+fn Cluster.resend(edit self, address: NodeId) {
+  var wire = List<Packet>()
+  @machines[address].has_timer = false
+  @machines[address].transport.resend(edit wire)
+  @transmit(address, wire)
+}
+
+// Exposes a machine's packets to the network's faults, and sets its timer if it needs one.
+fn Cluster.transmit(edit self, from: NodeId, take wire: List<Packet>) {
+  for packet in take wire {
+    @totals.packets += 1
+    if @happens(@faults.loss) {
+      @totals.lost += 1
+      continue
+    }
+
+    if @happens(@faults.repeats) {
+      @totals.repeated += 1
+      @carry(packet)
+    }
+
+    @carry(packet)
+  }
+
+  if @machines[from].transport.has_unconfirmed() and not @machines[from].has_timer {
+    @machines[from].has_timer = true
+    @schedule(@now + @longest_round_trip() + 1, :resend_timer(from))
+  }
+}
+
+fn Cluster.carry(edit self, take packet: Packet) {
+  delay = @rng.between(1, @faults.max_delay)
+  @schedule(@now + delay, :arrival(packet))
+}
+
+fn Cluster.schedule(edit self, time: Int, take happening: Happening) {
+  @scheduled_count += 1
+  @agenda.push(Scheduled { time, serial: @scheduled_count, happening }, is_sooner)
+}
+
+fn Cluster.longest_round_trip(self) -> Int { 2 * Int(@faults.max_delay) }
+
+fn Cluster.happens(edit self, chance: Percent) -> Bool { @rng.below(100) < chance }

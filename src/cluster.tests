@@ -1,0 +1,89 @@
+import ./model
+import ./records { Record, RecordId }
+import ./scenario { Scenario }
+
+fn random_scenario(seed: Int) -> Scenario {
+  var rng = random.new(seed), text = "", added = 0
+  node_count = rng.between(1, 4)
+  identifier_count = rng.between(2, 10)
+  for node in 0..node_count { text += "node n{node} {rng.below(12)}\n" }
+  for _ in 0..20 {
+    identifiers = List.filled_by(rng.below(3), _ => "i{rng.below(identifier_count)}").join(" ")
+    if added == 0 or rng.chance(0.5) {
+      text += "add r{added} n{rng.below(node_count)} {identifiers}\n"
+      added += 1
+    } else {
+      text += "correct r{rng.below(added)} {identifiers}\n"
+    }
+
+    if rng.chance(0.5) { text += "wait {rng.below(60)}\n" }
+    if rng.chance(0.1) { text += "settle\n" }
+  }
+
+  scenario.parse(text)
+}
+
+fn latest_records(actions: [Action]) -> Map<RecordId, Record> {
+  var latest = Map<RecordId, Record>()
+  for action in actions {
+    if action is :add(record, _) | :correct(record, _) { latest[record.id] = record }
+  }
+
+  latest
+}
+
+fn Cluster.groups(self) -> List<List<Record>> {
+  @nodes.flat_map(node => node.shelf.groups().map(group => node.shelf.records_in(group)))
+}
+
+// Each record that's on a shelf, or in a saved message that hasn't been delivered.
+fn Cluster.census(self) -> List<RecordId> {
+  var found = @groups().flat_map(group => group.map(record => record.id))
+  for sender in @machines {
+    for receiver in @machines {
+      for message in sender.transport.undelivered(receiver.transport) {
+        found.append(message.cargo())
+      }
+    }
+  }
+
+  found.sorted()
+}
+
+// Heavier loss only makes a run longer. The next test tries the heaviest.
+type Rate = Int where 0 <= it <= 40
+
+test "whatever goes wrong, each record is always in one place, and the groups end up right" (
+  seed: Int,
+  loss: Rate,
+  repeats: Percent,
+  max_delay: Delay,
+) {
+  plan = random_scenario(seed)
+  latest = latest_records(plan.actions)
+  var cluster = Cluster(plan.nodes, Faults { loss, repeats, max_delay }, seed), added = 0
+  cluster.run(plan.actions, state => {
+    census = state.census()
+    expect census.size >= added
+    added = census.size
+    expect census == latest.keys().first_items(added).sorted()
+  })
+
+  expected = model.expected_groups(latest.map((id, record) => (id, record.identifiers)))
+  groups = cluster.groups()
+  expect groups.map(group => group.map(record => record.id).sorted().join("+")).sorted() == expected
+  expect groups.all(group => group.all(record => record == latest[record.id]))
+  expect cluster.nodes.all(node => node.is_idle())
+}
+
+test "the network really does lose, repeat and reorder packets, but only if it's told to" {
+  plan = random_scenario(1)
+  var rough = Cluster(plan.nodes, Faults { loss: 99, repeats: 50, max_delay: 9 }, 1)
+  rough.run(plan.actions, _ => {})
+  expect rough.totals.lost > 0 and rough.totals.repeated > 0 and rough.totals.reordered > 0
+
+  var calm = Cluster(plan.nodes, Faults {}, 1)
+  calm.run(plan.actions, _ => {})
+  expect calm.totals.lost == 0 and calm.totals.repeated == 0 and calm.totals.reordered == 0
+  expect calm.census() == rough.census()
+}
