@@ -6,6 +6,8 @@ import ./placement { NodeId, Round }
 import ./scenario { Action, NodeSpec }
 import ./transport { Packet, Transport }
 
+const longest_outage = 3  // of a random crash, in round trips
+
 pub type Percent = Int where 0 <= it <= 100
 
 // Nothing could settle if every packet were lost.
@@ -13,9 +15,20 @@ pub type LossPercent = Int where 0 <= it <= 99
 
 pub type Delay = u32 where it >= 1
 
-pub data Faults { loss: LossPercent = 0, repeats: Percent = 0, max_delay: Delay = 1 }
+pub data Faults {
+  loss: LossPercent = 0,
+  repeats: Percent = 0,
+  max_delay: Delay = 1,
+  crashes: Percent = 0,  // the chance each time that a node has acted on a packet
+}
 
-pub data Totals { packets: Int = 0, lost: Int = 0, repeated: Int = 0, reordered: Int = 0 }
+pub data Totals {
+  packets: Int = 0,
+  lost: Int = 0,
+  repeated: Int = 0,
+  reordered: Int = 0,
+  crashes: Int = 0,
+}
 
 type Happening = arrival(Packet) | resend_timer(NodeId)
 
@@ -23,7 +36,7 @@ data Scheduled { time: Int, serial: Int, happening: Happening }
 
 fn is_sooner(a: Scheduled, b: Scheduled) -> Bool { (a.time, a.serial) < (b.time, b.serial) }
 
-data Machine { transport: Transport, has_timer: Bool = false }
+data Machine { transport: Transport, has_timer: Bool = false, down_until: Int = 0 }
 
 pub type Cluster {
   pub readonly nodes: List<Node>,
@@ -52,6 +65,7 @@ pub fn Cluster.run<E>(edit self, actions: [Action], watch: fn(Cluster) fails E) 
     match action {
       :add(record, via) => @submit(via, :admit(record, Round.starting_at(via, @nodes.size)))
       :correct(record, via) => @submit(via, :about(record.id, :correct(record)))
+      :crash(node, ticks) => @crash(node, ticks)
       :wait(ticks) => @advance(until: @now + ticks, watch)
       :settle => @advance(until: none, watch)
     }
@@ -88,14 +102,35 @@ fn Cluster.pop_due(edit self, until: Int?) -> Scheduled? {
 }
 
 fn Cluster.arrive(edit self, packet: Packet, serial: Int) {
+  if @is_down(packet.to) { return }
+
   edit newest = @newest_arrived.get_or_insert((packet.from, packet.to), serial)
   if serial < newest { @totals.reordered += 1 } else { newest = serial }
 
   var wire = List<Packet>()
   due = @machines[packet.to].transport.receive(packet, edit wire)
   for message in due { @deliver(packet.to, message, edit wire) }
+
+  // A crash before a step is saved is like a lost packet. So crash at the awkward moment, when the
+  // step has been saved and only some of its packets have left.
+  if packet.to != @desk() and not due.is_empty() and @happens(@faults.crashes) {
+    @rng.shuffle(edit wire)
+    wire.truncate(@rng.between(0, wire.size))
+    outage = @rng.between(1, longest_outage * @longest_round_trip())
+    @crash(packet.to, outage)
+  }
+
   @transmit(packet.to, wire)
 }
+
+fn Cluster.crash(edit self, node: NodeId, ticks: Int) {
+  @totals.crashes += 1
+  edit machine = @machines[node]
+  machine.transport.lose_memory()
+  machine.down_until = max(machine.down_until, @now + ticks)
+}
+
+fn Cluster.is_down(self, address: NodeId) -> Bool { @now < @machines[address].down_until }
 
 fn Cluster.deliver(edit self, to: NodeId, message: Message, edit wire: List<Packet>) {
   step = @nodes[to].receive(message)
@@ -105,6 +140,12 @@ fn Cluster.deliver(edit self, to: NodeId, message: Message, edit wire: List<Pack
 }
 
 fn Cluster.resend(edit self, address: NodeId) {
+  // A node that's down resends as soon as it restarts.
+  if @is_down(address) {
+    @schedule(@machines[address].down_until, :resend_timer(address))
+    return
+  }
+
   var wire = List<Packet>()
   @machines[address].has_timer = false
   @machines[address].transport.resend(edit wire)

@@ -16,6 +16,7 @@ fn random_scenario(seed: Int) -> Scenario {
       text += "correct r{rng.below(added)} {identifiers}\n"
     }
 
+    if rng.chance(0.2) { text += "crash n{rng.below(node_count)} {rng.below(200)}\n" }
     if rng.chance(0.5) { text += "wait {rng.below(60)}\n" }
     if rng.chance(0.1) { text += "settle\n" }
   }
@@ -58,10 +59,11 @@ test "whatever goes wrong, each record is always in one place, and the groups en
   loss: Rate,
   repeats: Percent,
   max_delay: Delay,
+  crashes: Percent,
 ) {
   plan = random_scenario(seed)
   latest = latest_records(plan.actions)
-  var cluster = Cluster(plan.nodes, Faults { loss, repeats, max_delay }, seed), added = 0
+  var cluster = Cluster(plan.nodes, Faults { loss, repeats, max_delay, crashes }, seed), added = 0
   cluster.run(plan.actions, state => {
     census = state.census()
     expect census.size >= added
@@ -86,4 +88,28 @@ test "the network really does lose, repeat and reorder packets, but only if it's
   calm.run(plan.actions, _ => {})
   expect calm.totals.lost == 0 and calm.totals.repeated == 0 and calm.totals.reordered == 0
   expect calm.census() == rough.census()
+}
+
+test "a merger finishes, whenever either node crashes" {
+  plan = scenario.parse("""
+    node a 9
+    node b 9
+    add p a x
+    add q a x
+    settle
+    add r b x
+    wait {each(0..10)}
+    crash {each("a", "b")} 100
+    """)
+
+  var cluster = Cluster(plan.nodes, Faults {}, 1)
+  cluster.run(plan.actions, _ => {})
+  expect cluster.groups().size == 1 and cluster.nodes[0].shelf.record_count() == 3
+}
+
+test "a node does nothing until the longest of its outages is over" {
+  plan = scenario.parse("node a 9\ncrash a 100\ncrash a 10\nadd p a")
+  var cluster = Cluster(plan.nodes, Faults {}, 1)
+  cluster.run(plan.actions, state => { expect state.now >= 100 or state.groups().is_empty() })
+  expect cluster.groups().size == 1
 }
