@@ -3,6 +3,7 @@ import random
 import ./messages { Message }
 import ./node { Node }
 import ./placement { NodeId, Round }
+import ./records { Record, RecordId }
 import ./scenario { Action, NodeSpec }
 import ./transport { Packet, Transport }
 
@@ -23,6 +24,8 @@ pub data Faults {
 }
 
 pub data Totals {
+  trips: Map<RecordId, Int> = Map(),  // for each record that has moved between nodes
+  parcels: Int = 0,
   packets: Int = 0,
   lost: Int = 0,
   repeated: Int = 0,
@@ -72,6 +75,10 @@ pub fn Cluster.run<E>(edit self, actions: [Action], watch: fn(Cluster) fails E) 
   }
 
   @advance(until: none, watch)
+}
+
+pub fn Cluster.groups(self) -> List<List<Record>> {
+  @nodes.flat_map(node => node.shelf.groups().map(group => node.shelf.records_in(group)))
 }
 
 fn Cluster.desk(self) -> NodeId { @nodes.size }
@@ -133,6 +140,11 @@ fn Cluster.crash(edit self, node: NodeId, ticks: Int) {
 fn Cluster.is_down(self, address: NodeId) -> Bool { @now < @machines[address].down_until }
 
 fn Cluster.deliver(edit self, to: NodeId, message: Message, edit wire: List<Packet>) {
+  if message is :parcel(_, records) {
+    @totals.parcels += 1
+    for record in records { @totals.trips.increment(record.id) }
+  }
+
   step = @nodes[to].receive(message)
   for sent in step.sends {
     @machines[to].transport.send(sent.to, sent.message, edit wire)

@@ -33,10 +33,6 @@ fn latest_records(actions: [Action]) -> Map<RecordId, Record> {
   latest
 }
 
-fn Cluster.groups(self) -> List<List<Record>> {
-  @nodes.flat_map(node => node.shelf.groups().map(group => node.shelf.records_in(group)))
-}
-
 // Each record that's on a shelf, or in a saved message that hasn't been delivered.
 fn Cluster.census(self) -> List<RecordId> {
   var found = @groups().flat_map(group => group.map(record => record.id))

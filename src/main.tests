@@ -1,0 +1,55 @@
+import server/scenarios { CommandResult, run_command }
+
+const library: Str = embed "../examples/library.txt"
+const calm = "--loss 0 --repeats 0 --delay 1 --crashes 0"
+
+fn with_tool(scene: fn()) {
+  scenarios.run(main, autostart: false, files: [("library.txt", library)], scene)
+}
+
+test "reports the groups, their homes and the travel" with scenarios {
+  with_tool(() => {
+    result = run_command("run library.txt --seed {each(1..4)}")
+    expect result.exit_code == 0
+    expect result.stdout.starts_with("""
+      Home   Size  Group
+      north     4  amleto hamlet-1603 hamlet-arden hamlet-folio
+      south     1  cookbook
+      south     3  emma-1816 emma-norton emma-penguin
+
+      Node   Records  Capacity
+      north        4         6
+      south        4         4
+      annex        0         3
+
+      Traveled: 4 records, making 4 trips in 2 parcels
+      """)
+  })
+}
+
+test "a seed fixes the run" with scenarios {
+  with_tool(() => {
+    expect run_command("run library.txt --seed 7") == run_command("run - --seed 7", input: library)
+    expect run_command("run library.txt --seed 7") != run_command("run library.txt --seed 8")
+  })
+}
+
+test "says which node is over capacity, and counts each trip of a record" with scenarios {
+  input = "node a 2\nnode b 3\nadd p a x\nadd q b x\nsettle\nadd r b x\nsettle\nadd s a x"
+  with_tool(() => {
+    lines = run_command("run - {calm}", input: input).stdout.lines().map(line => "{line}")
+    expect lines.has("b           4         3  over capacity")
+    expect lines.has("Traveled: 3 records, making 4 trips in 3 parcels")
+  })
+}
+
+test "refuses bad input" with scenarios {
+  with_tool(() => {
+    expect run_command("run -", input: "node a 1\nadd r b")
+      == CommandResult { exit_code: 2, stderr: "editions: line 2: there's no node \"b\"\n" }
+    expect run_command("run x")
+      == CommandResult { exit_code: 2, stderr: "editions: \"x\": no such file or folder\n" }
+    expect run_command("run library.txt --loss 100").exit_code == 2
+    expect run_command("run library.txt --delay 0").exit_code == 2
+  })
+}

@@ -1,0 +1,50 @@
+// Describes a cluster whose work has settled.
+import unicode
+import ./cluster { Cluster }
+import ./scenario { NodeSpec }
+
+pub fn describe(cluster: Cluster, specs: [NodeSpec]) -> Text {
+  [groups(cluster, specs), loads(cluster, specs), totals(cluster)].join("\n")
+}
+
+fn groups(cluster: Cluster, specs: [NodeSpec]) -> Text {
+  var rows: List<List<Text>> = [["Home", "Size", "Group"]]
+  for id, node in cluster.nodes {
+    for members in node.shelf.groups().map(group => node.shelf.ids_in(group).sorted()).sorted() {
+      rows.push([specs[id].name, "{members.size}", members.join(" ")])
+    }
+  }
+
+  unicode.format_table(rows, [:left, :right])
+}
+
+fn loads(cluster: Cluster, specs: [NodeSpec]) -> Text {
+  var rows: List<List<Text>> = [["Node", "Records", "Capacity"]]
+  for id, node in cluster.nodes {
+    count = node.shelf.record_count()
+    var row: List<Text> = [specs[id].name, "{count}", "{node.capacity}"]
+    if count > node.capacity { row.push("over capacity") }
+    rows.push(row)
+  }
+
+  unicode.format_table(rows, [:left, :right, :right])
+}
+
+fn totals(cluster: Cluster) -> Text {
+  counts = cluster.totals
+  travelers = counts.trips.size.with_noun("record")
+  trips = counts.trips.values().sum().with_noun("trip")
+  packets = [
+    "{counts.packets.with_commas()} sent",
+    "{counts.lost.with_commas()} lost",
+    "{counts.repeated.with_commas()} repeated",
+    "{counts.reordered.with_commas()} out of order",
+  ]
+
+  """
+    Traveled: {travelers}, making {trips} in {counts.parcels.with_noun("parcel")}
+    Packets: {packets.join(", ")}
+    Crashes: {counts.crashes.with_commas()}
+
+    """
+}
