@@ -1,5 +1,6 @@
 // Simulates the nodes, the catalogers' desk and the network between them. A seed fixes the run.
 import random
+import ./events { Event }
 import ./messages { Message }
 import ./node { Node }
 import ./placement { NodeId, Round }
@@ -51,6 +52,7 @@ pub type Cluster {
   scheduled_count: Int = 0,
   newest_arrived: Map<(NodeId, NodeId), Int> = Map(),  // by serial, to notice reordering
   pub readonly totals: Totals = Totals {},
+  pub readonly news: List<(NodeId, Event)> = [],  // what has happened since `watch` was last called
 }
 
 pub fn Cluster.new(specs: [NodeSpec], faults: Faults, seed: Int) -> Cluster {
@@ -68,7 +70,10 @@ pub fn Cluster.run<E>(edit self, actions: [Action], watch: fn(Cluster) fails E) 
     match action {
       :add(record, via) => @submit(via, :admit(record, Round.starting_at(via, @nodes.size)))
       :correct(record, via) => @submit(via, :about(record.id, :correct(record)))
-      :crash(node, ticks) => @crash(node, ticks)
+      :crash(node, ticks) => {
+        @crash(node, ticks)
+        @show(watch)
+      }
       :wait(ticks) => @advance(until: @now + ticks, watch)
       :settle => @advance(until: none, watch)
     }
@@ -97,10 +102,15 @@ fn Cluster.advance<E>(edit self, until: Int?, watch: fn(Cluster) fails E) {
       :resend_timer(address) => @resend(address)
     }
 
-    watch(self)
+    @show(watch)
   }
 
   if until is some(time) { @now = time }
+}
+
+fn Cluster.show<E>(edit self, watch: fn(Cluster) fails E) {
+  watch(self)
+  @news.clear()
 }
 
 fn Cluster.pop_due(edit self, until: Int?) -> Scheduled? {
@@ -132,6 +142,7 @@ fn Cluster.arrive(edit self, packet: Packet, serial: Int) {
 
 fn Cluster.crash(edit self, node: NodeId, ticks: Int) {
   @totals.crashes += 1
+  @news.push((node, :crashed(ticks)))
   edit machine = @machines[node]
   machine.transport.lose_memory()
   machine.down_until = max(machine.down_until, @now + ticks)
@@ -146,6 +157,7 @@ fn Cluster.deliver(edit self, to: NodeId, message: Message, edit wire: List<Pack
   }
 
   step = @nodes[to].receive(message)
+  for event in step.events { @news.push((to, event)) }
   for sent in step.sends {
     @machines[to].transport.send(sent.to, sent.message, edit wire)
   }

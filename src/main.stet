@@ -18,6 +18,7 @@ data Run {
   repeats: Percent = 5,   // the percentage of packets that arrive twice
   delay: Delay = 10,      // the most ticks that a packet takes; 1 keeps packets in order
   crashes: Percent = 2,   // the percentage of a node's steps that end in a crash
+  trace: Bool,            // print what the nodes do as they do it
 }
 
 type Failure = bad_input(Text) | wrong_groups
@@ -35,11 +36,19 @@ fn run(file: cli.FileOrDash, options: Run) {
   }
 
   var cluster = Cluster(plan.nodes, faults, options.seed)
-  cluster.run(plan.actions, _ => {})
+  names = plan.nodes.map(spec => spec.name)
+  cluster.run(plan.actions, state => if options.trace { print_news(state, names) })
+  if options.trace { Console.print("") }
 
-  Console.print(report.describe(cluster, plan.nodes))
+  Console.print(report.describe(cluster, names))
   if not audit.is_correct(cluster.groups(), plan.actions) { fail Failure.wrong_groups }
   Console.print("Checked: each record is listed once, and the groups match the identifiers")
+}
+
+fn print_news(cluster: Cluster, names: [Text]) {
+  for (node, event) in cluster.news {
+    Console.print("{"{cluster.now}".pad_start(6)}  {names[node]} {event.describe(names)}")
+  }
 }
 
 fn main() -> u8 {

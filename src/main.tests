@@ -53,3 +53,25 @@ test "refuses bad input" with scenarios {
     expect run_command("run library.txt --delay 0").exit_code == 2
   })
 }
+
+// The trace's lines, without their times.
+fn story(input: Str) -> List<Text> {
+  output = run_command("run - --trace {calm}", input: input).stdout
+  output.cut_text("\n\n").0.lines().map(line => "{line[8..]}")
+}
+
+test "the trace tells what the nodes did" with scenarios {
+  with_tool(() => {
+    expect story("node a 1\nnode b 2\nadd p a x\nsettle\nadd q b x\nsettle\ncrash a 5\ncorrect p")
+      == [
+        "a admits p",
+        "b admits q",
+        "a has no room for 1 record",
+        "a ships p to b",
+        "b unpacks 1 record, making a group of 2",
+        "a crashes, and is down for 5 ticks",
+        "b corrects p",
+        "b splits a group into 1 + 1",
+      ]
+  })
+}

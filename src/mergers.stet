@@ -49,6 +49,7 @@ fn Node.answer_proposal(
   } else {
     // They back off. We'll propose to them instead, since we're allowed to wait.
     @send(theirs.node, :release(theirs.group), edit work)
+    work.note(:backed_off(id, proposal.record))
     proposer = Sighting { record: proposal.record, node: theirs.node }
     @postpone(group, id, :link(proposal.identifier, proposer))
   }
@@ -58,6 +59,7 @@ fn Node.begin_merger(edit self, merger: Merger, ours: GroupId, edit work: Work) 
   @locked.add(ours)
   if merger.larger.node == merger.smaller.node {
     @shelf.merge(merger.smaller.group, into: merger.larger.group)
+    work.note(:merged_here(merger.smaller.size, merger.larger.size))
     @unlock(merger.larger.group, edit work)
     @unlock(merger.smaller.group, edit work)
   } else {
@@ -68,8 +70,12 @@ fn Node.begin_merger(edit self, merger: Merger, ours: GroupId, edit work: Work) 
 
 fn Node.consider_hosting(edit self, merger: Merger, round: Round, edit work: Work) {
   movers = merger.movers(@id)
-  match round.answer(@room(), incoming: movers.sum(side => side.size)) {
-    :pass_on(next) => @send(next.host(), :find_host(merger, next), edit work)
+  incoming = movers.sum(side => side.size)
+  match round.answer(@room(), incoming) {
+    :pass_on(next) => {
+      work.note(:lacked_room(incoming))
+      @send(next.host(), :find_host(merger, next), edit work)
+    }
     :accept => {
       into = merger.group_on(@id) else @shelf.new_group()
       @fetch(movers, into, edit work)
@@ -92,6 +98,7 @@ fn Node.ship(edit self, group: GroupId, to: Destination, edit work: Work) {
   records = @shelf.remove_group(group)
   for record in records { @forwarding[record.id] = to.node }
   @send(to.node, :parcel(to.group, records), edit work)
+  work.note(:shipped(records.map(record => record.id), to.node))
 
   // This has to come last, so that the postponed requests travel behind the parcel.
   @unlock(group, edit work)
@@ -99,6 +106,8 @@ fn Node.ship(edit self, group: GroupId, to: Destination, edit work: Work) {
 
 fn Node.unpack(edit self, into: GroupId, records: [Record], edit work: Work) {
   for record in records { @shelf.add(into, record) }
+  work.note(:unpacked(records.size, @shelf.size_of(into)))
+
   @reserved -= records.size
   @awaited[into] -= records.size
   if @awaited[into] == 0 {

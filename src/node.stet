@@ -2,6 +2,7 @@
 //
 // A node takes one message at a time, and answers with the messages to send. It counts on those
 // from each sender arriving once and in order, but on no order between senders.
+import ./events { Event }
 import ./messages { Destination, Envelope, Message, Proposal, Request, Sighting }
 import ./placement { Merger, NodeId, Round, Side }
 import ./records { Identifier, Record, RecordId }
@@ -33,10 +34,12 @@ pub type Node {
 }
 
 // What a node does in answer to one message.
-pub data Step { sends: List<Envelope> = [] }
+pub data Step { sends: List<Envelope> = [], events: List<Event> = [] }
 
 // A step in progress. A node handles its messages to itself within the step.
 data Work { step: Step = Step {}, local: Deque<Message> = Deque() }
+
+fn Work.note(edit self, take event: Event) { @step.events.push(event) }
 
 pub fn Node.new(id: NodeId, node_count: Size, capacity: Size) -> Node {
   Node { id, node_count, capacity, shelf: Shelf() }
@@ -74,6 +77,7 @@ fn Node.room(self) -> Int { @capacity - @shelf.record_count() - @reserved }
 
 fn Node.admit(edit self, record: Record, round: Round, edit work: Work) {
   if round.answer(@room(), incoming: 1) is :pass_on(next) {
+    work.note(:lacked_room(1))
     @forwarding[record.id] = next.host()
     @send(next.host(), :admit(record, next), edit work)
     return
@@ -81,6 +85,7 @@ fn Node.admit(edit self, record: Record, round: Round, edit work: Work) {
 
   group = @shelf.new_group()
   @shelf.add(group, record)
+  work.note(:admitted(record.id))
   @announce(record, record.identifiers, is_held: true, edit work)
 }
 
@@ -133,12 +138,22 @@ fn Node.unlock(edit self, group: GroupId, edit work: Work) {
 fn Node.correct(edit self, record: Record, group: GroupId, edit work: Work) {
   // A correction that had to chase the record may have been overtaken by a later one.
   previous = @shelf.revise(record) else return
+  work.note(:corrected(record.id))
+
   withdrawn = previous.identifiers_not_in(record)
   @announce(record, withdrawn, is_held: false, edit work)
   @announce(record, record.identifiers_not_in(previous), is_held: true, edit work)
 
-  // The whole group is here, so it can be split without asking any other node.
-  if not withdrawn.is_empty() { _ = @shelf.split(group) }
+  if not withdrawn.is_empty() { @split(group, edit work) }
+}
+
+// The whole group is here, so it can be split without asking any other node.
+fn Node.split(edit self, group: GroupId, edit work: Work) {
+  new_groups = @shelf.split(group)
+  if new_groups.is_empty() { return }
+
+  parts = [group] + new_groups
+  work.note(:split(parts.map(part => @shelf.size_of(part))))
 }
 
 // True if the node isn't in the middle of anything.

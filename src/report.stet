@@ -1,28 +1,27 @@
 // Describes a cluster whose work has settled.
 import unicode
 import ./cluster { Cluster }
-import ./scenario { NodeSpec }
 
-pub fn describe(cluster: Cluster, specs: [NodeSpec]) -> Text {
-  [groups(cluster, specs), loads(cluster, specs), totals(cluster)].join("\n")
+pub fn describe(cluster: Cluster, names: [Text]) -> Text {
+  [groups(cluster, names), loads(cluster, names), totals(cluster)].join("\n")
 }
 
-fn groups(cluster: Cluster, specs: [NodeSpec]) -> Text {
+fn groups(cluster: Cluster, names: [Text]) -> Text {
   var rows: List<List<Text>> = [["Home", "Size", "Group"]]
   for id, node in cluster.nodes {
     for members in node.shelf.groups().map(group => node.shelf.ids_in(group).sorted()).sorted() {
-      rows.push([specs[id].name, "{members.size}", members.join(" ")])
+      rows.push([names[id], "{members.size}", members.join(" ")])
     }
   }
 
   unicode.format_table(rows, [:left, :right])
 }
 
-fn loads(cluster: Cluster, specs: [NodeSpec]) -> Text {
+fn loads(cluster: Cluster, names: [Text]) -> Text {
   var rows: List<List<Text>> = [["Node", "Records", "Capacity"]]
   for id, node in cluster.nodes {
     count = node.shelf.record_count()
-    var row: List<Text> = [specs[id].name, "{count}", "{node.capacity}"]
+    var row: List<Text> = [names[id], "{count}", "{node.capacity}"]
     if count > node.capacity { row.push("over capacity") }
     rows.push(row)
   }

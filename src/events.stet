@@ -1,0 +1,28 @@
+// The things that a node does which are worth telling an onlooker. No rule depends on them.
+import ./placement { NodeId }
+import ./records { RecordId }
+
+pub type Event =
+  | admitted(RecordId)
+  | corrected(RecordId)
+  | backed_off(RecordId, proposer: RecordId)
+  | lacked_room(incoming: Size)
+  | merged_here(smaller: Size, larger: Size)
+  | shipped(List<RecordId>, to: NodeId)
+  | unpacked(count: Size, group_size: Size)
+  | split(sizes: List<Size>)
+  | crashed(ticks: Int)
+
+pub fn Event.describe(self, node_names: [Text]) -> Text {
+  match self {
+    :admitted(id) => "admits {id}"
+    :corrected(id) => "corrects {id}"
+    :backed_off(id, proposer) => "tells {proposer} to back off, as {id} is in another merger"
+    :lacked_room(incoming) => "has no room for {incoming.with_noun("record")}"
+    :merged_here(smaller, larger) => "merges its own groups of {larger} and {smaller}"
+    :shipped(ids, to) => "ships {ids.sorted().join(" ")} to {node_names[to]}"
+    :unpacked(count, size) => "unpacks {count.with_noun("record")}, making a group of {size}"
+    :split(sizes) => "splits a group into {sizes.map(size => "{size}").join(" + ")}"
+    :crashed(ticks) => "crashes, and is down for {ticks.with_noun("tick")}"
+  }
+}
