@@ -1,7 +1,7 @@
 // Simulates the nodes, the catalogers' desk and the network between them. A seed fixes the run.
 import random
 import ./events { Event }
-import ./messages { Message }
+import ./messages { Found, Message }
 import ./node { Node }
 import ./placement { NodeId, Round }
 import ./records { Record, RecordId }
@@ -52,6 +52,7 @@ pub type Cluster {
   scheduled_count: Int = 0,
   newest_arrived: Map<(NodeId, NodeId), Int> = Map(),  // by serial, to notice reordering
   pub readonly totals: Totals = Totals {},
+  pub readonly answers: List<Found> = [],         // in the order that they reached the desk
   pub readonly news: List<(NodeId, Event)> = [],  // what has happened since `watch` was last called
 }
 
@@ -70,6 +71,7 @@ pub fn Cluster.run<E>(edit self, actions: [Action], watch: fn(Cluster) fails E) 
     match action {
       :add(record, via) => @submit(via, :admit(record, Round.starting_at(via, @nodes.size)))
       :correct(record, via) => @submit(via, :about(record.id, :correct(record)))
+      :search(id, via) => @submit(via, :about(id, :search(@desk())))
       :crash(node, ticks) => {
         @crash(node, ticks)
         @show(watch)
@@ -151,6 +153,11 @@ fn Cluster.crash(edit self, node: NodeId, ticks: Int) {
 fn Cluster.is_down(self, address: NodeId) -> Bool { @now < @machines[address].down_until }
 
 fn Cluster.deliver(edit self, to: NodeId, message: Message, edit wire: List<Packet>) {
+  if message is :found(answer) {
+    @answers.push(answer)
+    return
+  }
+
   if message is :parcel(_, records) {
     @totals.parcels += 1
     for record in records { @totals.trips.increment(record.id) }

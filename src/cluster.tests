@@ -16,6 +16,7 @@ fn random_scenario(seed: Int) -> Scenario {
       text += "correct r{rng.below(added)} {identifiers}\n"
     }
 
+    if rng.chance(0.3) { text += "search r{rng.below(added)}\n" }
     if rng.chance(0.2) { text += "crash n{rng.below(node_count)} {rng.below(200)}\n" }
     if rng.chance(0.5) { text += "wait {rng.below(60)}\n" }
     if rng.chance(0.1) { text += "settle\n" }
@@ -72,6 +73,11 @@ test "whatever goes wrong, each record is always in one place, and the groups en
   expect groups.map(group => group.map(record => record.id).sorted().join("+")).sorted() == expected
   expect groups.all(group => group.all(record => record == latest[record.id]))
   expect cluster.nodes.all(node => node.is_idle())
+
+  expect cluster.answers.size == plan.actions.count(action => action is :search(_, _))
+  for found in cluster.answers {
+    expect found.editions.has(found.record) and Set.of(found.editions).size == found.editions.size
+  }
 }
 
 test "the network really does lose, repeat and reorder packets, but only if it's told to" {

@@ -13,6 +13,7 @@ pub type Lab {
   mail: List<Letter> = [],
   catalog: Map<RecordId, Record> = Map(),  // the latest version of each record
   added_at: Map<RecordId, NodeId> = Map(),
+  answers: List<Text> = [],
   refused: Set<(NodeId, Int)> = Set(),  // groups in a merger that the larger one's node turned down
   overfilled: Set<NodeId> = Set(),      // nodes that had to take what every node had refused
 }
@@ -52,12 +53,23 @@ pub fn Lab.correct(edit self, line: Str) {
   })
 }
 
+pub fn Lab.search(edit self, id: RecordId) {
+  @mail.push(Letter {
+    from: @nodes.size,
+    to: @added_at[id],
+    message: :about(id, :search(@nodes.size)),
+  })
+}
+
 fn Lab.deliver(edit self, at: Int) {
   letter = @mail.remove(at)
   sent_from = @mail.size
   step = @nodes[letter.to].receive(letter.message)
   for sent in step.sends {
-    @mail.push(Letter { from: letter.to, to: sent.to, message: sent.message })
+    match sent.message {
+      :found(found) => @answers.push(found.editions.join("+"))
+      else => @mail.push(Letter { from: letter.to, to: sent.to, message: sent.message })
+    }
   }
 
   @expect_each_record_once()
@@ -79,7 +91,7 @@ pub fn Lab.deliver_at_random(edit self, count: Int, edit rng: random.Rng) {
   for _ in 0..count { @deliver(rng.choice(@deliverable()) else return) }
 }
 
-// Settles in every possible order, and returns the layouts that can result.
+// Settles in every possible order, and returns the layouts and answers that can result.
 pub fn Lab.every_outcome(self) -> List<Text> {
   // Nodes are deterministic, so the order of the senders that each has heard from fixes the state.
   var seen = Set<List<List<NodeId>>>(), layouts = Set<Text>()
@@ -87,7 +99,7 @@ pub fn Lab.every_outcome(self) -> List<Text> {
   while stack.pop() is some((lab, heard)) {
     if lab.mail.is_empty() {
       lab.expect_settled()
-      layouts.add(lab.layout())
+      layouts.add(lab.layout() + lab.answers.map(answer => "; found {answer}").join(""))
     }
 
     for at in lab.deliverable() {

@@ -75,3 +75,16 @@ test "the trace tells what the nodes did" with scenarios {
       ]
   })
 }
+
+test "reports what searches found" with scenarios {
+  input = "node a 9\nnode b 9\nadd p a x\nadd q b x\nsearch q\nsettle\nsearch q"
+  with_tool(() => {
+    expect run_command("run - {calm}", input: input).stdout.starts_with("""
+      Search  Answered by  Result
+      q       b            q
+      q       a            p q
+
+      Home
+      """)
+  })
+}

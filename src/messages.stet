@@ -14,12 +14,14 @@ pub type Message =
   | fetch(GroupId, Destination)   // The host has set room aside for this group.
   | parcel(into: GroupId, List<Record>)
   | release(GroupId)  // The group stays as it is, and can be unlocked.
+  | found(Found)      // for the desk
 
 // What can be asked of the node that holds a record.
 pub type Request =
   | correct(Record)
   | link(Identifier, Sighting)  // That other record has this identifier too.
   | propose(Proposal)
+  | search(reply_to: NodeId)
 
 // A record, and a node where it has been.
 pub data Sighting { record: RecordId, node: NodeId }
@@ -29,11 +31,14 @@ pub data Proposal { side: Side, record: RecordId, identifier: Identifier }
 
 pub data Destination { node: NodeId, group: GroupId }
 
+// The answer to a search: the record's whole group, as the node that holds it lists it.
+pub data Found { record: RecordId, home: NodeId, editions: List<RecordId> }
+
 // The records that exist only in this message.
 pub fn Message.cargo(self) -> List<RecordId> {
   match self {
     :admit(record, _) => [record.id]
     :parcel(_, records) => records.map(record => record.id)
-    :about(_, _) | :notify(_, _) | :find_host(_, _) | :fetch(_, _) | :release(_) => []
+    :about(_, _) | :notify(_, _) | :find_host(_, _) | :fetch(_, _) | :release(_) | :found(_) => []
   }
 }

@@ -3,7 +3,7 @@
 // A node takes one message at a time, and answers with the messages to send. It counts on those
 // from each sender arriving once and in order, but on no order between senders.
 import ./events { Event }
-import ./messages { Destination, Envelope, Message, Proposal, Request, Sighting }
+import ./messages { Destination, Envelope, Found, Message, Proposal, Request, Sighting }
 import ./placement { Merger, NodeId, Round, Side }
 import ./records { Identifier, Record, RecordId }
 import ./registry { Holders, Notice, registrar_of }
@@ -61,6 +61,7 @@ fn Node.handle(edit self, message: Message, edit work: Work) {
     :fetch(group, destination) => @ship(group, destination, edit work)
     :parcel(into, records) => @unpack(into, records, edit work)
     :release(group) => @unlock(group, edit work)
+    :found(_) => panic("only the desk searches")
   }
 }
 
@@ -113,11 +114,18 @@ fn Node.route(edit self, id: RecordId, request: Request, edit work: Work) {
   }
 
   match request {
+    :search(reply_to) => @answer_search(id, group, reply_to, edit work)
     :propose(proposal) => @answer_proposal(id, group, proposal, edit work)
     :correct(_) | :link(_, _) if @locked.has(group) => @postpone(group, id, request)
     :correct(record) => @correct(record, group, edit work)
     :link(identifier, other) => @follow_link(id, group, identifier, other, edit work)
   }
+}
+
+// A search needn't wait for a lock, because a group leaves and arrives whole.
+fn Node.answer_search(self, id: RecordId, group: GroupId, reply_to: NodeId, edit work: Work) {
+  found = Found { record: id, home: @id, editions: @shelf.ids_in(group).sorted() }
+  @send(reply_to, :found(found), edit work)
 }
 
 fn Node.postpone(edit self, group: GroupId, id: RecordId, take request: Request) {

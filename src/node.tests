@@ -134,6 +134,19 @@ test "in every order: holders find each other when the one between them withdraw
   expect lab.every_outcome().all(layout => layout.contains("a+c"))
 }
 
+test "in every order: a search during a merger finds the old group or the new one, whole" {
+  (capacities, layout) = each(
+    ([9, 9, 9], " | a+b+c+d+e | "),
+    ([5, 4, 9], "a+b+c+d+e |  | "),
+    ([4, 4, 5], " |  | a+b+c+d+e"),
+  )
+
+  var lab = two_groups(capacities.map(capacity => Size(capacity)))
+  lab.correct("c x y")
+  lab.search("b")
+  expect lab.every_outcome() == ["{layout}; found a+b", "{layout}; found a+b+c+d+e"]
+}
+
 // The lab checks the rules after each delivery, and compares the settled groups with the model's.
 test "random catalogs keep the rules in random orders" (seed: u64) {
   var rng = random.new(seed)

@@ -3,7 +3,24 @@ import unicode
 import ./cluster { Cluster }
 
 pub fn describe(cluster: Cluster, names: [Text]) -> Text {
-  [groups(cluster, names), loads(cluster, names), totals(cluster)].join("\n")
+  sections = [
+    searches(cluster, names),
+    groups(cluster, names),
+    loads(cluster, names),
+    totals(cluster),
+  ]
+  sections.filter(section => not section.is_empty()).join("\n")
+}
+
+fn searches(cluster: Cluster, names: [Text]) -> Text {
+  if cluster.answers.is_empty() { return "" }
+
+  var rows: List<List<Text>> = [["Search", "Answered by", "Result"]]
+  for found in cluster.answers {
+    rows.push([found.record, names[found.home], found.editions.join(" ")])
+  }
+
+  unicode.format_table(rows, [])
 }
 
 fn groups(cluster: Cluster, names: [Text]) -> Text {

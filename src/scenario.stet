@@ -11,6 +11,7 @@ pub data NodeSpec { name: Text, capacity: Size }
 pub type Action =
   | add(Record, via: NodeId)
   | correct(Record, via: NodeId)
+  | search(RecordId, via: NodeId)
   | crash(NodeId, ticks: u32)
   | wait(ticks: u32)
   | settle
@@ -40,6 +41,7 @@ table Keyword | usage: Str {
   node        | "node NAME CAPACITY"
   add         | "add RECORD NODE [IDENTIFIER...]"
   correct     | "correct RECORD [IDENTIFIER...]"
+  search      | "search RECORD"
   crash       | "crash NODE TICKS"
   wait        | "wait TICKS"
   settle      | "settle"
@@ -57,6 +59,7 @@ fn Parser.read_line(edit self, line: Str) {
     (:node, [name, capacity]) => @declare_node(name, parse_number(capacity))
     (:add, [id, node, ..]) => @add(id, @node_named(node), words[3..])
     (:correct, [id, ..]) => @correct(id, words[2..])
+    (:search, [id]) => @actions.push(:search(id, @record_named(id).via))
     (:crash, [node, ticks]) => @actions.push(:crash(@node_named(node), parse_number(ticks)))
     (:wait, [ticks]) => @actions.push(:wait(parse_number(ticks)))
     (:settle, []) => @actions.push(:settle)

@@ -5,6 +5,7 @@ test "reads each kind of line, and skips comments" {
     node west 0
 
     add emma west isbn:1 call#2  # a comment
+    search emma
     crash west 7
     wait 20
     correct emma
@@ -15,6 +16,7 @@ test "reads each kind of line, and skips comments" {
     == [NodeSpec { name: "east", capacity: 5 }, NodeSpec { name: "west", capacity: 0 }]
   expect scenario.actions == [
     :add(Record { id: "emma", identifiers: ["isbn:1", "call#2"], version: 1 }, 1),
+    :search("emma", 1),
     :crash(1, 7),
     :wait(20),
     :correct(Record { id: "emma", identifiers: [], version: 2 }, 1),
