@@ -14,7 +14,7 @@ pub type Lab {
   catalog: Map<RecordId, Record> = Map(),  // the latest version of each record
   added_at: Map<RecordId, NodeId> = Map(),
   answers: List<Text> = [],
-  refused: Set<(NodeId, Int)> = Set(),  // groups in a merger that the larger one's node turned down
+  refused: Set<(NodeId, Int)> = Set(),  // groups that their first choice of node had no room for
   overfilled: Set<NodeId> = Set(),      // nodes that had to take what every node had refused
 }
 
@@ -158,6 +158,11 @@ fn Lab.expect_fair(edit self, sent: Letter) {
         for side in sides { @refused.add((side.node, side.group)) }
       }
     }
+    :find_home(side, _) if sent.from == side.node => {
+      expect @commitments(sent.from) > @nodes[sent.from].capacity
+      @refused.add((side.node, side.group))
+    }
+    :find_home(side, _) if sent.to == side.node => @refused.swap_remove((side.node, side.group))
     :fetch(group, destination) => {
       if not @refused.swap_remove((sent.to, group)) {
         expect @nodes[sent.to].shelf.size_of(group)

@@ -9,7 +9,7 @@ import ./records { Identifier, Record, RecordId }
 import ./registry { Holders, Notice, registrar_of }
 import ./shelf { GroupId, Shelf }
 
-part mergers
+part corrections, mergers
 
 pub type Node {
   id: NodeId,
@@ -58,6 +58,7 @@ fn Node.handle(edit self, message: Message, edit work: Work) {
     :about(id, request) => @route(id, request, edit work)
     :notify(notice, home) => @register(notice, home, edit work)
     :find_host(merger, round) => @consider_hosting(merger, round, edit work)
+    :find_home(side, round) => @consider_adopting(side, round, edit work)
     :fetch(group, destination) => @ship(group, destination, edit work)
     :parcel(into, records) => @unpack(into, records, edit work)
     :release(group) => @unlock(group, edit work)
@@ -141,27 +142,6 @@ fn Node.unlock(edit self, group: GroupId, edit work: Work) {
       none => @postponed.swap_remove(group)
     }
   }
-}
-
-fn Node.correct(edit self, record: Record, group: GroupId, edit work: Work) {
-  // A correction that had to chase the record may have been overtaken by a later one.
-  previous = @shelf.revise(record) else return
-  work.note(:corrected(record.id))
-
-  withdrawn = previous.identifiers_not_in(record)
-  @announce(record, withdrawn, is_held: false, edit work)
-  @announce(record, record.identifiers_not_in(previous), is_held: true, edit work)
-
-  if not withdrawn.is_empty() { @split(group, edit work) }
-}
-
-// The whole group is here, so it can be split without asking any other node.
-fn Node.split(edit self, group: GroupId, edit work: Work) {
-  new_groups = @shelf.split(group)
-  if new_groups.is_empty() { return }
-
-  parts = [group] + new_groups
-  work.note(:split(parts.map(part => @shelf.size_of(part))))
 }
 
 // True if the node isn't in the middle of anything.

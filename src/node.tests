@@ -90,6 +90,30 @@ test "one correction can take a record from one group to another" {
   expect lab.layout() == "a+b+c | d+e"
 }
 
+fn layout_after_undoing_a_link(capacities: [Size]) -> Text {
+  var lab = two_groups(capacities)
+  for line in ["a x y", "a x"] {
+    lab.correct(line)
+    lab.settle()
+  }
+
+  lab.layout()
+}
+
+test "a group that splits off leaves a node that's over capacity, but not one that's just full" {
+  expect layout_after_undoing_a_link([4, 4]) == "a+b | c+d+e"
+  expect layout_after_undoing_a_link([4, 5]) == " | a+b c+d+e"
+}
+
+test "a group that splits off stays if no other node has room" {
+  var lab = Lab([1, 0])
+  lab.add(0, "a x, b x")
+  lab.settle()
+  lab.correct("b")
+  lab.settle()
+  expect lab.layout() == "a b | "
+}
+
 test "in every order: two groups that propose to each other at once merge just once" {
   var lab = two_groups([9, 9])
   lab.correct("a x y")

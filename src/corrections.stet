@@ -1,0 +1,49 @@
+// How a correction takes effect, and splits a group if it withdraws a link.
+part of node
+
+fn Node.correct(edit self, record: Record, group: GroupId, edit work: Work) {
+  // A correction that had to chase the record may have been overtaken by a later one.
+  previous = @shelf.revise(record) else return
+  work.note(:corrected(record.id))
+
+  withdrawn = previous.identifiers_not_in(record)
+  @announce(record, withdrawn, is_held: false, edit work)
+  @announce(record, record.identifiers_not_in(previous), is_held: true, edit work)
+
+  if not withdrawn.is_empty() { @split(group, edit work) }
+}
+
+// The whole group is here, so it can be split without asking any other node.
+fn Node.split(edit self, group: GroupId, edit work: Work) {
+  new_groups = @shelf.split(group)
+  if new_groups.is_empty() { return }
+
+  parts = [group] + new_groups
+  work.note(:split(parts.map(part => @shelf.size_of(part))))
+  @offer_excess(new_groups, edit work)
+}
+
+// A node that's over capacity offers the groups that have split off to others, smallest first.
+fn Node.offer_excess(edit self, groups: [GroupId], edit work: Work) {
+  var excess = -@room()
+  for side in groups.map(group => @side(group)).sorted_by(each => each.size) {
+    if excess <= 0 { break }
+    excess -= side.size
+    @locked.add(side.group)
+    @send(@id, :find_home(side, Round.starting_at(@id, @node_count)), edit work)
+  }
+}
+
+fn Node.consider_adopting(edit self, side: Side, round: Round, edit work: Work) {
+  match round.answer(@room(), incoming: side.size) {
+    :pass_on(next) => {
+      work.note(:lacked_room(side.size))
+      @send(next.host(), :find_home(side, next), edit work)
+    }
+    :accept if side.node == @id => @unlock(side.group, edit work)
+    :accept => {
+      into = @shelf.new_group()
+      @fetch([side], into, edit work)
+    }
+  }
+}
