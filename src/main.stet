@@ -3,12 +3,14 @@ import io
 import system
 import ./audit
 import ./cluster { Cluster, Delay, Faults, LossPercent, Percent }
+import ./generator { Recipe }
 import ./report
 import ./scenario
 
 // Simulates library index nodes that gather the editions of each work onto one machine.
 type Command =
   | run(scenario: cli.FileOrDash, Run)  // play a scenario (- for standard input), and report
+  | generate(Recipe)                    // print a made-up scenario
 
 Command is cli.Cli
 
@@ -55,6 +57,7 @@ fn main() -> u8 {
   command = cli.read<Command>("editions") catch e { return cli.report(e) }
   match command {
     :run(file, options) => run(file, options) catch failure { return explain(failure) }
+    :generate(recipe) => generator.generate(recipe, line => Console.print(line))
   }
 
   0

@@ -88,3 +88,15 @@ test "reports what searches found" with scenarios {
       """)
   })
 }
+
+test "a generated scenario ends with one group for each work" with scenarios {
+  with_tool(() => {
+    plan = run_command("generate --works 3 --records 9 --mistakes 50 --seed {each(1..4)}").stdout
+    expect plan.contains("\ncorrect ")
+    result = run_command("run -", input: plan)
+    expect result.exit_code == 0
+    for work in 0..3 {
+      expect result.stdout.contains(" 3  w{work}e0 w{work}e1 w{work}e2\n")
+    }
+  })
+}

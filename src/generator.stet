@@ -1,0 +1,57 @@
+// Makes up scenarios. Each edition cites an earlier one of its work, and they arrive shuffled, so a
+// latecomer often connects two groups. Every mistake is corrected, so each work ends as one group.
+import random
+import ./cluster { Percent }
+
+pub type Count = u32 where it >= 1
+
+pub data Recipe {
+  seed: Int = 1,
+  nodes: Count = 4,
+  works: Count = 6,
+  records: Count = 30,
+  capacity: u32?,          // of each node; by default, a quarter more than its share
+  mistakes: Percent = 10,  // the percentage of records that also cite a record at random
+}
+
+const longest_pause = 100       // in ticks, between one record and the next
+const chance_of_noticing = 0.2  // each mistake, in each pause
+
+data Edition { id: Text, isbn: Text, cited: Text }
+
+pub fn generate<E>(recipe: Recipe, print: fn(Str) fails E) {
+  var rng = random.new(recipe.seed)
+  capacity: Int = recipe.capacity else (5 * Int(recipe.records)).ceil_div(4 * Int(recipe.nodes))
+  for node in 0..recipe.nodes { print("node n{node} {capacity}") }
+
+  editions = shuffled_editions(recipe, edit rng)
+  var corrections = List<Text>()
+  for edition in editions {
+    identifiers = "{edition.isbn} {edition.cited}"
+    var line = "add {edition.id} n{rng.below(recipe.nodes)} {identifiers}"
+    if rng.below(100) < recipe.mistakes {
+      line += " {editions[rng.below(editions.size)].isbn}"
+      corrections.push("correct {edition.id} {identifiers}")
+    }
+
+    print(line)
+    print("wait {rng.between(1, longest_pause)}")
+    for at in reverse 0..corrections.size {
+      if rng.chance(chance_of_noticing) { print(corrections.remove(at)) }
+    }
+  }
+
+  for line in corrections { print(line) }
+}
+
+fn shuffled_editions(recipe: Recipe, edit rng: random.Rng) -> List<Edition> {
+  var editions = List.filled_by(recipe.records, at => {
+    work = at % recipe.works
+    number = at / recipe.works
+    cited = if number == 0 { "oclc:{work}" } else { "isbn:{work}-{rng.below(number)}" }
+    Edition { id: "w{work}e{number}", isbn: "isbn:{work}-{number}", cited }
+  })
+
+  rng.shuffle(edit editions)
+  editions
+}

@@ -1,0 +1,16 @@
+#!/bin/sh
+# Runs the built program on large scenarios. It exits with 1 if its own check of the groups fails.
+set -e
+
+# Many works, with mistakes, on nodes with little room to spare.
+"$PROGRAM" generate --nodes 16 --works 2000 --records 40000 --capacity 2520 > works.txt
+"$PROGRAM" run works.txt --loss 20 --crashes 5 > report.txt
+test "$(grep -cE '^n[0-9]+ +20  w' report.txt)" = 2000
+
+# One identifier on every record, all arriving at once, so that every merger overlaps with others.
+awk 'BEGIN {
+  for (n = 0; n < 8; n++) print "node n" n, 20000
+  for (r = 0; r < 20000; r++) print "add r" r, "n" r % 8, "isbn:0"
+}' > crowd.txt
+"$PROGRAM" run crowd.txt > report.txt
+test "$(grep -cE '^n[0-9] +20000  r0 ' report.txt)" = 1
