@@ -8,7 +8,7 @@ fn Node.correct(edit self, record: Record, group: GroupId, edit work: Work) {
 
   withdrawn = previous.identifiers_not_in(record)
   @announce(record, withdrawn, is_held: false, edit work)
-  @announce(record, record.identifiers_not_in(previous), is_held: true, edit work)
+  @seek_links(record, record.identifiers_not_in(previous), edit work)
 
   if not withdrawn.is_empty() { @split(group, edit work) }
 }

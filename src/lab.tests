@@ -87,6 +87,10 @@ fn Lab.deliverable(self) -> List<Int> {
   found
 }
 
+pub fn Lab.deliver_oldest(edit self, count: Int) {
+  for _ in 0..count { @deliver(0) }
+}
+
 pub fn Lab.deliver_at_random(edit self, count: Int, edit rng: random.Rng) {
   for _ in 0..count { @deliver(rng.choice(@deliverable()) else return) }
 }

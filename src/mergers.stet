@@ -105,7 +105,11 @@ fn Node.ship(edit self, group: GroupId, to: Destination, edit work: Work) {
 }
 
 fn Node.unpack(edit self, into: GroupId, records: [Record], edit work: Work) {
-  for record in records { @shelf.add(into, record) }
+  for record in records {
+    @shelf.add(into, record)
+    for identifier in record.identifiers { @last_holders[identifier] = record.id }
+  }
+
   work.note(:unpacked(records.size, @shelf.size_of(into)))
 
   @reserved -= records.size

@@ -24,6 +24,9 @@ pub type Node {
   holders: Map<Identifier, Holders> = Map(),
   sightings: Map<RecordId, NodeId> = Map(),
 
+  // The record that most recently brought each identifier here, though it may have left since.
+  last_holders: Map<Identifier, RecordId> = Map(),
+
   // A group takes part in one merger at a time. Requests that would change it wait their turn.
   locked: Set<GroupId> = Set(),
   postponed: Map<GroupId, Deque<(RecordId, Request)>> = Map(),
@@ -88,7 +91,24 @@ fn Node.admit(edit self, record: Record, round: Round, edit work: Work) {
   group = @shelf.new_group()
   @shelf.add(group, record)
   work.note(:admitted(record.id))
-  @announce(record, record.identifiers, is_held: true, edit work)
+  @seek_links(record, record.identifiers, edit work)
+}
+
+// The registrars would find every link in the end. Trying this node's own records first stops them
+// from being carried off one at a time, when together they're the larger group.
+fn Node.seek_links(edit self, record: Record, gained: [Identifier], edit work: Work) {
+  for identifier in gained {
+    if @last_holders.put(identifier, record.id) is some(other)
+        and @shelf.record(other) is not none {
+      @send(
+        @id,
+        :about(record.id, :link(identifier, Sighting { record: other, node: @id })),
+        edit work,
+      )
+    }
+  }
+
+  @announce(record, gained, is_held: true, edit work)
 }
 
 // Tells their registrars that a record has gained or lost these identifiers.

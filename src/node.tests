@@ -55,6 +55,16 @@ test "groups on one node merge there, even if it's full" {
   expect lab.layout() == "a+b | "
 }
 
+test "a node's own linked records count as one group straight away" {
+  var lab = Lab([9, 9, 9])
+  identifier = each("x", "y", "z", "w")  // so that the registrar varies
+  for id in ["a", "b", "c"] { lab.add(1, "{id} {identifier}") }
+  lab.add(0, "d {identifier}")
+  lab.deliver_oldest(4)
+  expect lab.layout() == "d | a+b+c | "
+  expect lab.every_outcome() == [" | a+b+c+d | "]
+}
+
 test "one new record can connect groups on three nodes" {
   var lab = two_groups([9, 9, 9])
   lab.add(2, "f z, g y x z")
