@@ -10,7 +10,7 @@ pub data Recipe {
   nodes: Count = 4,
   works: Count = 6,
   records: Count = 30,
-  capacity: u32?,          // of each node; by default, a quarter more than its share
+  capacity: u32?,          // of each node; by default, a little more than it needs
   mistakes: Percent = 10,  // the percentage of records that also cite a record at random
 }
 
@@ -21,7 +21,7 @@ data Edition { id: Text, isbn: Text, cited: Text }
 
 pub fn generate<E>(recipe: Recipe, print: fn(Str) fails E) {
   var rng = random.new(recipe.seed)
-  capacity: Int = recipe.capacity else (5 * Int(recipe.records)).ceil_div(4 * Int(recipe.nodes))
+  capacity: Int = recipe.capacity else default_capacity(recipe)
   for node in 0..recipe.nodes { print("node n{node} {capacity}") }
 
   editions = shuffled_editions(recipe, edit rng)
@@ -42,6 +42,11 @@ pub fn generate<E>(recipe: Recipe, print: fn(Str) fails E) {
   }
 
   for line in corrections { print(line) }
+}
+
+// A node's share of the records, and room for one more work.
+fn default_capacity(recipe: Recipe) -> Int {
+  Int(recipe.records).ceil_div(recipe.nodes) + Int(recipe.records).ceil_div(recipe.works)
 }
 
 fn shuffled_editions(recipe: Recipe, edit rng: random.Rng) -> List<Edition> {

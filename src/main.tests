@@ -92,7 +92,7 @@ test "reports what searches found" with scenarios {
 test "a generated scenario ends with one group for each work" with scenarios {
   with_tool(() => {
     plan = run_command("generate --works 3 --records 9 --mistakes 50 --seed {each(1..4)}").stdout
-    expect plan.contains("\ncorrect ")
+    expect plan.starts_with("node n0 6\n") and plan.contains("\ncorrect ")
     result = run_command("run -", input: plan)
     expect result.exit_code == 0
     for work in 0..3 {
