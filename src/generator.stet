@@ -17,21 +17,36 @@ pub data Recipe {
 const longest_pause = 100       // in ticks, between one record and the next
 const chance_of_noticing = 0.2  // each mistake, in each pause
 
-data Edition { id: Text, isbn: Text, cited: Text }
+data Edition { work: Int, number: Int }
+
+fn Recipe.edition(self, index: Int) -> Edition {
+  Edition { work: index % @works, number: index / @works }
+}
+
+fn Edition.isbn(self) -> Text { "isbn:{@work}-{@number}" }
 
 pub fn generate<E>(recipe: Recipe, print: fn(Str) fails E) {
   var rng = random.new(recipe.seed)
   capacity: Int = recipe.capacity else default_capacity(recipe)
   for node in 0..recipe.nodes { print("node n{node} {capacity}") }
 
-  editions = shuffled_editions(recipe, edit rng)
+  var order = List.filled_by(recipe.records, index => u32(index))
+  rng.shuffle(edit order)
+
   var corrections = List<Text>()
-  for edition in editions {
-    identifiers = "{edition.isbn} {edition.cited}"
-    var line = "add {edition.id} n{rng.below(recipe.nodes)} {identifiers}"
+  for index in order {
+    edition = recipe.edition(index)
+    id = "w{edition.work}e{edition.number}"
+    var identifiers = edition.isbn()
+    if edition.number > 0 {
+      earlier = Edition { ..edition, number: rng.below(edition.number) }
+      identifiers += " {earlier.isbn()}"
+    }
+
+    var line = "add {id} n{rng.below(recipe.nodes)} {identifiers}"
     if rng.below(100) < recipe.mistakes {
-      line += " {editions[rng.below(editions.size)].isbn}"
-      corrections.push("correct {edition.id} {identifiers}")
+      line += " {recipe.edition(rng.below(recipe.records)).isbn()}"
+      corrections.push("correct {id} {identifiers}")
     }
 
     print(line)
@@ -47,16 +62,4 @@ pub fn generate<E>(recipe: Recipe, print: fn(Str) fails E) {
 // A node's share of the records, and room for one more work.
 fn default_capacity(recipe: Recipe) -> Int {
   Int(recipe.records).ceil_div(recipe.nodes) + Int(recipe.records).ceil_div(recipe.works)
-}
-
-fn shuffled_editions(recipe: Recipe, edit rng: random.Rng) -> List<Edition> {
-  var editions = List.filled_by(recipe.records, at => {
-    work = at % recipe.works
-    number = at / recipe.works
-    cited = if number == 0 { "oclc:{work}" } else { "isbn:{work}-{rng.below(number)}" }
-    Edition { id: "w{work}e{number}", isbn: "isbn:{work}-{number}", cited }
-  })
-
-  rng.shuffle(edit editions)
-  editions
 }
