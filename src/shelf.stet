@@ -96,7 +96,26 @@ pub fn Shelf.revise(edit self, record: Record) -> Record? {
 }
 
 pub fn Shelf.remove_group(edit self, group: GroupId) -> List<Record> {
-  @ids_in(group).map(id => @remove(id))
+  // Each of the group's records is handed over and is no longer here, and no other is touched.
+  claim result.map(record => record.id) == (old self).ids_in(group)
+  claim every record in result { (old self).record(record.id) == record }
+  claim every id: RecordId {
+    @entries.get(id) == if (old self).group_of(id) == group { none } else { (old @entries).get(id) }
+  }
+
+  ids = @ids_in(group)
+  var removed = List<Record>()
+  for at, id in ids {
+    invariant removed.map(record => record.id) == ids[..at]
+    invariant every record in removed { (old self).record(record.id) == record }
+    invariant every other: RecordId {
+      @entries.get(other) == if ids[..at].has(other) { none } else { (old @entries).get(other) }
+    }
+
+    removed.push(@remove(id))
+  }
+
+  removed
 }
 
 // Moves all of one group's records into another.
