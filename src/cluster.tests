@@ -115,3 +115,11 @@ test "a node does nothing until the longest of its outages is over" {
   cluster.run(plan.actions, state => { expect state.now >= 100 or state.groups().is_empty() })
   expect cluster.groups().size == 1
 }
+
+test "a crash loses the messages that had come early" {
+  var cluster = Cluster([NodeSpec { name: "a", capacity: 1 }], Faults {}, 1), wire = List<Packet>()
+  packets = List.filled_by(2, n => Packet { from: 1, to: 0, body: :numbered(n, :release(n)) })
+  expect cluster.machines[0].transport.receive(packets[1], edit wire).is_empty()
+  cluster.crash(0, 0)
+  expect cluster.machines[0].transport.receive(packets[0], edit wire) == [:release(0)]
+}

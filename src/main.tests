@@ -1,4 +1,4 @@
-import server/scenarios { CommandResult, run_command }
+import server/scenarios { CommandResult, run_command, write_file }
 
 const library: Str = embed "../examples/library.txt"
 const calm = "--loss 0 --repeats 0 --delay 1 --crashes 0"
@@ -49,6 +49,9 @@ test "refuses bad input" with scenarios {
       == CommandResult { exit_code: 2, stderr: "editions: line 2: there's no node \"b\"\n" }
     expect run_command("run x")
       == CommandResult { exit_code: 2, stderr: "editions: \"x\": no such file or folder\n" }
+    write_file("latin1.txt", [0xe9])
+    expect run_command("run latin1.txt")
+      == CommandResult { exit_code: 2, stderr: "editions: the scenario isn't UTF-8\n" }
     expect run_command("run library.txt --loss 100").exit_code == 2
     expect run_command("run library.txt --delay 0").exit_code == 2
   })
@@ -76,6 +79,15 @@ test "the trace tells what the nodes did" with scenarios {
   })
 }
 
+test "the trace tells of local and overlapping mergers" with scenarios {
+  with_tool(() => {
+    expect story("node a 9\nadd p a x\nadd q a x\nadd r a x").last()
+      == "a merges its own groups of 2 and 1"
+    expect story("node a 9\nnode b 9\nadd p a x y\nadd q b x y")
+      .has("a tells q to back off, as p is in another merger")
+  })
+}
+
 test "reports what searches found" with scenarios {
   input = "node a 9\nnode b 9\nadd p a x\nadd q b x\nsearch q\nsettle\nsearch q"
   with_tool(() => {
@@ -98,5 +110,12 @@ test "a generated scenario ends with one group for each work" with scenarios {
     for work in 0..3 {
       expect result.stdout.contains(" 3  w{work}e0 w{work}e1 w{work}e2\n")
     }
+  })
+}
+
+test "generated nodes can be given a capacity" with scenarios {
+  with_tool(() => {
+    expect run_command("generate --nodes 2 --capacity 7").stdout
+      .starts_with("node n0 7\nnode n1 7\nadd")
   })
 }

@@ -115,6 +115,18 @@ test "a group that splits off leaves a node that's over capacity, but not one th
   expect layout_after_undoing_a_link([4, 5]) == " | a+b c+d+e"
 }
 
+test "only as many groups leave as the node needs to shed" {
+  var lab = Lab([3, 3])
+  for line in ["a x y z", "b x", "c y", "d z"] {
+    lab.add(0, line)
+    lab.settle()
+  }
+
+  lab.correct("a")
+  lab.settle()
+  expect lab.layout() == "a c d | b"
+}
+
 test "a group that splits off stays if no other node has room" {
   var lab = Lab([1, 0])
   lab.add(0, "a x, b x")
