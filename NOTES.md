@@ -21,3 +21,16 @@
 4. A cataloger's latest correction wins, in whatever order the corrections arrive.
 5. A node goes over its capacity only for records that every node has refused.
 6. Work settles. Overlapping mergers never wait for each other forever.
+
+## Other rules
+- Of two groups of one size, the one on the node that was declared first stays.
+- Groups merge two at a time, by their sizes at that moment. So homes and travel can vary with the
+  seed, but the final groups can't.
+- Room that a node has promised to one merger isn't free for another.
+- A full node passes a new record on to the next one with room, and keeps it if there's none. That
+  isn't counted as travel, and nor is a parcel that's sent again.
+- When a group splits, its largest part always stays where it is.
+- A search during a merger finds the record's old group or its new one, never part of either.
+- A record can lose all its identifiers, but it can't be deleted. Names and identifiers are compared
+  exactly as they're spelled.
+- The catalogers' desk uses the same faulty network as the nodes, but never crashes.
