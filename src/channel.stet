@@ -34,12 +34,6 @@ pub fn Outbox.confirm(edit self, count: Size) {
   }
 
   while @confirmed < count {
-    invariant old @confirmed <= @confirmed <= max(old @confirmed, count)
-      and @end() == (old self).end()
-    invariant every number in @confirmed..@end() {
-      identical(@message(number), (old self).message(number))
-    }
-
     @pending.pop_front()
     @confirmed += 1
   }

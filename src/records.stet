@@ -106,6 +106,8 @@ fn label_connected(records: [Record]) -> List<Size> {
   var sets = graph.UnionFind.new(), first_holders = Map<Identifier, Size>()
   for at, record in records {
     invariant are_holders(records, first_holders) and joins_only_linked(records, sets)
+
+    // Two records that share an identifier meet through its first holder.
     invariant every done in 0..at {
       is_joined(done, records[done].identifiers, first_holders, sets)
     }

@@ -122,11 +122,7 @@ pub fn Shelf.remove_group(edit self, group: GroupId) -> List<Record> {
 pub fn Shelf.merge(edit self, group: GroupId, into: GroupId) {
   claim @has_same_records(old self)
 
-  for id in @ids_in(group) {
-    invariant @has_same_records(old self)
-
-    @regroup(id, into)
-  }
+  for id in @ids_in(group) { @regroup(id, into) }
 }
 
 // Keeps the largest connected part of a group, and returns the new groups that the others form.
