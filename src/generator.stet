@@ -1,18 +1,21 @@
 // Makes up scenarios. Each edition cites an earlier one of its work, and they arrive shuffled, so a
 // latecomer often connects two groups. Every mistake is corrected, so each work ends as one group.
+import cli
 import random
 import ./cluster { Percent }
 
 pub type Count = u32 where it >= 1
 
 pub data Recipe {
-  seed: Int = 1,
-  nodes: Count = 4,
-  works: Count = 6,
-  records: Count = 30,
+  seed: Int = 1,           // the same seed gives the same scenario
+  nodes: Count = 4,        // how many index nodes
+  works: Count = 6,        // how many different books
+  records: Count = 30,     // how many editions in all
   capacity: u32?,          // of each node; by default, a little more than it needs
   mistakes: Percent = 10,  // the percentage of records that also cite a record at random
 }
+
+pub Recipe is cli.Cli
 
 const longest_pause = 100       // in ticks, between one record and the next
 const chance_of_noticing = 0.2  // each mistake, in each pause
