@@ -1,18 +1,59 @@
-// Checks a settled cluster's groups against what one machine would make of the whole catalog.
-import ./records { Record, RecordId, connected_sets }
+// Checks a settled cluster against the scenario that it played.
+//
+// This mustn't use the code that the nodes find their groups with, or one mistake would fool both.
+import ./records { Identifier, Record, RecordId }
 import ./scenario { Action }
 
+// True if the groups list the latest version of each record once, and are exactly the sets that
+// the identifiers connect.
 pub fn is_correct(groups: [List<Record>], actions: [Action]) -> Bool {
-  var latest = Map<RecordId, Record>()
-  for action in actions {
-    if action is :add(record, _) | :correct(record, _) { latest[record.id] = record }
-  }
-
-  in_order(groups) == in_order(connected_sets(latest.values()))
+  lists_latest_once(groups, actions) and share_no_identifier(groups) and groups.all(is_connected)
 }
 
-fn in_order(groups: [List<Record>]) -> List<List<Record>> {
-  var sorted = groups.map(group => group.sorted_by(record => record.id[..]))
-  sorted.sort_by(group => group[0].id[..])
-  sorted
+fn lists_latest_once(groups: [List<Record>], actions: [Action]) -> Bool {
+  var unlisted = Map<RecordId, Record>()
+  for action in actions {
+    if action is :add(record, _) | :correct(record, _) { unlisted[record.id] = record }
+  }
+
+  for group in groups {
+    for record in group {
+      if unlisted.swap_remove(record.id) != record { return false }
+    }
+  }
+
+  unlisted.is_empty()
+}
+
+fn share_no_identifier(groups: [List<Record>]) -> Bool {
+  var owners = Map<Identifier, Int>()
+  for at, group in groups {
+    for record in group {
+      for identifier in record.identifiers {
+        if owners.get_or_insert(identifier, at) != at { return false }
+      }
+    }
+  }
+
+  true
+}
+
+// Follows identifiers outward from the first record, to see whether they reach all the others.
+fn is_connected(group: List<Record>) -> Bool {
+  if group.is_empty() { return false }
+
+  var holders = Map<Identifier, List<Int>>()
+  for at, record in group {
+    for identifier in record.identifiers { holders.get_or_insert(identifier, []).push(at) }
+  }
+
+  var reached = Set<Int>(), to_visit: List<Int> = [0]
+  while to_visit.pop() is some(at) {
+    if not reached.add(at) { continue }
+    for identifier in group[at].identifiers {
+      if holders.swap_remove(identifier) is some(others) { to_visit.extend(others) }
+    }
+  }
+
+  reached.size == group.size
 }
