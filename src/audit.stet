@@ -1,12 +1,36 @@
 // Checks a settled cluster against the scenario that it played.
 //
 // This mustn't use the code that the nodes find their groups with, or one mistake would fool both.
+import ./cluster { Cluster }
+import ./messages { Found }
 import ./records { Identifier, Record, RecordId }
 import ./scenario { Action }
 
+pub table Fault     | message: LogLine {
+  unfinished_work   | "some work was left unfinished"
+  unanswered_search | "the answers don't match the searches"
+  wrong_groups      | "the groups are wrong"
+}
+
+pub fn find_fault(cluster: Cluster, actions: [Action]) -> Fault? {
+  if not cluster.is_idle() { return :unfinished_work }
+  if not answers_each_search(cluster.answers, actions) { return :unanswered_search }
+  if not is_correct(cluster.groups(), actions) { return :wrong_groups }
+  none
+}
+
+fn answers_each_search(answers: [Found], actions: [Action]) -> Bool {
+  var asked = List<RecordId>()
+  for action in actions {
+    if action is :search(id, _) { asked.push(id) }
+  }
+
+  answers.map(found => found.record).sorted() == asked.sorted()
+}
+
 // True if the groups list the latest version of each record once, and are exactly the sets that
 // the identifiers connect.
-pub fn is_correct(groups: [List<Record>], actions: [Action]) -> Bool {
+fn is_correct(groups: [List<Record>], actions: [Action]) -> Bool {
   lists_latest_once(groups, actions) and share_no_identifier(groups) and groups.all(is_connected)
 }
 

@@ -88,6 +88,12 @@ pub fn Cluster.groups(self) -> List<List<Record>> {
   @nodes.flat_map(node => node.shelf.groups().map(group => node.shelf.records_in(group)))
 }
 
+// True if no node is in the middle of anything, and every message has been confirmed.
+pub fn Cluster.is_idle(self) -> Bool {
+  @nodes.all(node => node.is_idle())
+    and @machines.all(machine => not machine.transport.has_unconfirmed())
+}
+
 fn Cluster.desk(self) -> NodeId { @nodes.size }
 
 fn Cluster.submit(edit self, to: NodeId, take message: Message) {

@@ -1,3 +1,5 @@
+import ./audit
+import ./messages { Sighting }
 import ./model
 import ./records { Record, RecordId }
 import ./scenario { Scenario }
@@ -73,6 +75,7 @@ test "whatever goes wrong, each record is always in one place, and the groups en
   expect groups.map(group => group.map(record => record.id).sorted().join("+")).sorted() == expected
   expect groups.all(group => group.all(record => record == latest[record.id]))
   expect cluster.nodes.all(node => node.is_idle())
+  expect audit.find_fault(cluster, plan.actions) is none
 
   expect cluster.answers.size == plan.actions.count(action => action is :search(_, _))
   for found in cluster.answers {
@@ -122,4 +125,24 @@ test "a crash loses the messages that had come early" {
   expect cluster.machines[0].transport.receive(packets[1], edit wire).is_empty()
   cluster.crash(0, 0)
   expect cluster.machines[0].transport.receive(packets[0], edit wire) == [:release(0)]
+}
+
+test "the final check notices a lock, a message, a search or a record that's left over" {
+  actions = scenario.parse("node a 9\nnode b 9\nadd p a x\nsearch p").actions
+  var settled = Cluster(List.filled(2, NodeSpec { name: "n", capacity: 9 }), Faults {}, 1)
+  settled.run(actions, _ => {})
+  expect audit.find_fault(settled, actions) is none
+
+  // The node locks the group and proposes a merger, but the proposal is never sent.
+  var locked = copy settled
+  _ = locked.nodes[0].receive(:about("p", :link("x", Sighting { record: "q", node: 1 })))
+  expect audit.find_fault(locked, actions) == :unfinished_work
+
+  var sending = copy settled
+  sending.submit(0, :release(1))
+  expect audit.find_fault(sending, actions) == :unfinished_work
+
+  expect audit.find_fault(settled, actions[..1]) == :unanswered_search
+  expect audit.find_fault(settled, actions + actions[1..]) == :unanswered_search
+  expect audit.find_fault(settled, actions[1..]) == :wrong_groups
 }

@@ -23,7 +23,7 @@ data Run {
   trace: Bool,            // print what the nodes do as they do it
 }
 
-type Failure = bad_input(Text) | wrong_groups
+type Failure = bad_input(Text) | bug(audit.Fault)
 
 fn run(file: cli.FileOrDash, options: Run) {
   bytes = io.reader_or_stdin(file.path()).read_all() catch e { fail Failure.bad_input("{e}") }
@@ -43,7 +43,7 @@ fn run(file: cli.FileOrDash, options: Run) {
   if options.trace { Console.print("") }
 
   Console.print(report.describe(cluster, names))
-  if not audit.is_correct(cluster.groups(), plan.actions) { fail Failure.wrong_groups }
+  if audit.find_fault(cluster, plan.actions) is some(fault) { fail Failure.bug(fault) }
   Console.print("Checked: each record is listed once, and the groups match the identifiers")
 }
 
@@ -66,6 +66,6 @@ fn main() -> u8 {
 fn explain(failure: Failure) -> u8 {
   match failure {
     :bad_input(message) => io.report(2, "editions: {system.unquoted_line(message)}")
-    :wrong_groups => io.report(1, "editions: the groups are wrong, which is a bug in this program")
+    :bug(fault) => io.report(1, "editions: {fault.message}, which is a bug in this program")
   }
 }

@@ -166,5 +166,5 @@ fn Node.unlock(edit self, group: GroupId, edit work: Work) {
 
 // True if the node isn't in the middle of anything.
 pub fn Node.is_idle(self) -> Bool {
-  @locked.is_empty() and @postponed.is_empty() and @reserved == 0
+  @locked.is_empty() and @postponed.is_empty() and @awaited.is_empty() and @reserved == 0
 }

@@ -136,6 +136,21 @@ test "a group that splits off stays if no other node has room" {
   expect lab.layout() == "a b | "
 }
 
+test "a node isn't idle while it has a lock, a postponed request or a reservation" {
+  var node = Node(0, 2, 9)
+  expect node.is_idle()
+  match each(0..3) {
+    0 => node.locked.add(1)
+    1 => node.postponed[1] = Deque.of([("a", Request.search(2))])
+    else => {
+      node.awaited[1] = 2
+      node.reserved = 2
+    }
+  }
+
+  expect not node.is_idle()
+}
+
 test "in every order: two groups that propose to each other at once merge just once" {
   var lab = two_groups([9, 9])
   lab.correct("a x y")
