@@ -16,12 +16,31 @@ pub fn Record.identifiers_not_in(self, other: Record) -> List<Identifier> {
   Set.of(@identifiers).difference(Set.of(other.identifiers)).into_list()
 }
 
+pub spec fn are_linked(a: Record, b: Record) -> Bool {
+  any identifier: Identifier { carries(a, identifier) and carries(b, identifier) }
+}
+
+// True if the chosen records can be parted from the rest without breaking a link. A chain of links
+// connects two records exactly when no such choice parts them.
+pub spec fn breaks_no_link(records: [Record], chosen: [RecordId]) -> Bool {
+  every a in records {
+    every b in records {
+      if are_linked(a, b) { chosen.has(a.id) == chosen.has(b.id) }
+    }
+  }
+}
+
 // Divides records into the sets that their identifiers connect.
 pub fn connected_sets(records: [Record]) -> List<List<Record>> {
   // No record is dropped or repeated.
   claim every record: Record {
     copies_in(result, record) == records.count(each => each == record)
   }
+
+  claim divides(records, result)
+
+  // Linked records are in the same set, and each set is held together by links.
+  claim every set in result { is_closed(records, set) and is_connected(records, set) }
 
   labels = label_connected(records)
   var sets = Map<Size, List<Record>>()
@@ -30,10 +49,63 @@ pub fn connected_sets(records: [Record]) -> List<List<Record>> {
       copies_in(sets.values(), other) == records[..at].count(each => each == other)
     }
 
+    invariant every done in 0..at {
+      sets.get(labels[done]) is some(set) and set.has(records[done])
+    }
+
+    invariant every label, set in sets {
+      set.size > 0 and every member in set {
+        any done in 0..at { records[done] == member and labels[done] == label }
+      }
+    }
+
     sets.get_or_insert(labels[at], []).push(record)
   }
 
+  prove every set in sets.values() { is_closed(records, set) }
+  prove every chosen: List<RecordId> {
+    if breaks_no_link(records, chosen) {
+      every a in 0..records.size {
+        every b in 0..records.size {
+          if labels[a] == labels[b] { chosen.has(records[a].id) == chosen.has(records[b].id) }
+        }
+      }
+    }
+  } by {
+    spec sides = records.map(record => Size(Int(chosen.has(record.id))))
+    prove respects_links(records, sides)
+  }
+
   sets.values()
+}
+
+pub spec fn divides(records: [Record], sets: [List<Record>]) -> Bool {
+  (every record in records {
+    any set in sets { set.has(record) }
+  })
+    and every set in sets {
+      set.size > 0 and every member in set { records.has(member) }
+    }
+}
+
+// The set has each of the records that's linked to one of its own.
+pub spec fn is_closed(records: [Record], set: [Record]) -> Bool {
+  every member in set {
+    every other in records {
+      if are_linked(member, other) { set.has(other) }
+    }
+  }
+}
+
+// The set can't be cut in two without breaking a link between records.
+pub spec fn is_connected(records: [Record], set: [Record]) -> Bool {
+  every chosen: List<RecordId> {
+    if breaks_no_link(records, chosen) {
+      every a in set {
+        every b in set { chosen.has(a.id) == chosen.has(b.id) }
+      }
+    }
+  }
 }
 
 spec fn copies_in(sets: [List<Record>], record: Record) -> Int {
