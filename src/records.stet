@@ -20,9 +20,15 @@ pub spec fn are_linked(a: Record, b: Record) -> Bool {
   any identifier: Identifier { carries(a, identifier) and carries(b, identifier) }
 }
 
-// True if the chosen records can be parted from the rest without breaking a link. A chain of links
-// connects two records exactly when no such choice parts them.
-pub spec fn breaks_no_link(records: [Record], chosen: [RecordId]) -> Bool {
+// A chain of links connects two records exactly when there's no way to choose some of the records
+// that parts those two without breaking a link.
+pub spec fn are_connected(records: [Record], a: Record, b: Record) -> Bool {
+  every chosen: List<RecordId> {
+    if breaks_no_link(records, chosen) { chosen.has(a.id) == chosen.has(b.id) }
+  }
+}
+
+spec fn breaks_no_link(records: [Record], chosen: [RecordId]) -> Bool {
   every a in records {
     every b in records {
       if are_linked(a, b) { chosen.has(a.id) == chosen.has(b.id) }
@@ -97,14 +103,9 @@ pub spec fn is_closed(records: [Record], set: [Record]) -> Bool {
   }
 }
 
-// The set can't be cut in two without breaking a link between records.
 pub spec fn is_connected(records: [Record], set: [Record]) -> Bool {
-  every chosen: List<RecordId> {
-    if breaks_no_link(records, chosen) {
-      every a in set {
-        every b in set { chosen.has(a.id) == chosen.has(b.id) }
-      }
-    }
+  every a in set {
+    every b in set { are_connected(records, a, b) }
   }
 }
 

@@ -1,5 +1,7 @@
 // The records that one node holds, and the groups that it lists them in.
-import ./records { Record, RecordId, connected_sets }
+import ./records {
+  Record, RecordId, are_connected, are_linked, connected_sets, divides, is_closed, is_connected,
+}
 
 // A node never uses the same number for two groups.
 pub type GroupId = Int
@@ -20,6 +22,10 @@ pub type Shelf {
   claim every id: RecordId {
     if @entries.get(id) is some(entry) { entry.record.id == id }
   }
+  // So a new group's number isn't in use.
+  claim every id: RecordId {
+    if @entries.get(id) is some(entry) { entry.group <= @groups_made }
+  }
 
 pub fn Shelf.new() -> Shelf { Shelf { entries: Map(), members: Map(), groups_made: 0 } }
 
@@ -35,23 +41,36 @@ pub fn Shelf.size_of(self, group: GroupId) -> Size { @members[group].size }
 
 pub fn Shelf.ids_in(self, group: GroupId) -> List<RecordId> {
   claim every id: RecordId { result.has(id) == (@group_of(id) == group) }
+  claim result.size == @size_of(group)
 
   @members[group].keys()
 }
 
 pub fn Shelf.records_in(self, group: GroupId) -> List<Record> {
+  claim every record in result {
+    @record(record.id) == record and @group_of(record.id) == group
+  }
+
+  claim every id: RecordId {
+    if @group_of(id) == group { @record(id) is some(record) and result.has(record) }
+  }
+
   @ids_in(group).map(id => @entries[id].record)
 }
 
 // The group is listed once it has a record.
 pub fn Shelf.new_group(edit self) -> GroupId {
+  claim every id: RecordId { @group_of(id) != result }
+  claim identical(self, Shelf { ..old self, groups_made: result }) and result > old @groups_made
+
   @groups_made += 1
   @groups_made
 }
 
 pub fn Shelf.add(edit self, group: GroupId, take record: Record) {
-  require @record(record.id) is none
+  require @record(record.id) is none, group <= @groups_made
 
+  claim @record_count() == (old self).record_count() + 1
   claim @entries.get(old record.id) == Entry { record: old record, group }
   claim every id: RecordId {
     id == old record.id or @entries.get(id) == (old @entries).get(id)
@@ -64,6 +83,7 @@ pub fn Shelf.add(edit self, group: GroupId, take record: Record) {
 pub fn Shelf.remove(edit self, id: RecordId) -> Record {
   require @record(id) is not none
 
+  claim @record_count() == (old self).record_count() - 1
   claim (old self).record(id) == result and @entries.get(id) is none
   claim every other: RecordId {
     other == id or @entries.get(other) == (old @entries).get(other)
@@ -121,38 +141,121 @@ pub fn Shelf.remove_group(edit self, group: GroupId) -> List<Record> {
 // Moves all of one group's records into another.
 pub fn Shelf.merge(edit self, group: GroupId, into: GroupId) {
   claim @has_same_records(old self)
+  claim every id: RecordId {
+    @group_of(id) == if (old self).group_of(id) == group { into } else { (old self).group_of(id) }
+  }
 
-  for id in @ids_in(group) { @regroup(id, into) }
+  @regroup(@ids_in(group), into)
 }
 
 // Keeps the largest connected part of a group, and returns the new groups that the others form.
 pub fn Shelf.split(edit self, group: GroupId) -> List<GroupId> {
+  spec held = (old self).records_in(group)
   claim @has_same_records(old self)
 
+  // Two of its records stay together if they're linked, and only if a chain of links connects them.
+  claim @keeps_linked_together(held)
+  claim every a in held {
+    every b in held {
+      if @group_of(a.id) == @group_of(b.id) { are_connected(held, a, b) }
+    }
+  }
+
+  // The other groups neither gain nor lose a record.
+  claim @moves_only(old self, group, result)
+
   var parts = connected_sets(@records_in(group)), new_groups = List<GroupId>()
+  spec unsorted = parts
   parts.sort_by(part => -part.size)
-  for part in parts[1..] {
-    invariant @has_same_records(old self)
+  proof permutation_has_same_items(parts, unsorted)
+  prove divides(held, parts) and has_distinct_ids(held)
+  prove every part in parts { is_closed(held, part) and is_connected(held, part) }
+  for at, part in parts[1..] {
+    invariant @has_same_records(old self) and @moves_only(old self, group, new_groups)
+    invariant group <= old @groups_made <= @groups_made
+    invariant @keeps_linked_together(held)
+    invariant every a in held {
+      every b in held {
+        if @group_of(a.id) == @group_of(b.id) and @group_of(a.id) != group {
+          are_connected(held, a, b)
+        }
+      }
+    }
+
+    invariant every done in 1..at + 1 {
+      every record in parts[done] { @group_of(record.id) != group }
+    }
 
     new_group = @new_group()
     new_groups.push(new_group)
-    for record in part {
-      invariant @has_same_records(old self)
-
-      @regroup(record.id, new_group)
-    }
+    ids = part.map(record => record.id)
+    proof ids_choose_part(held, part, ids)
+    prove every id in ids { (old self).group_of(id) == group }
+    @regroup(ids, new_group)
   }
+
+  prove every record in held {
+    if @group_of(record.id) == group { parts[0].has(record) }
+  }
+
+  prove is_connected(held, parts[0])
 
   new_groups
 }
 
-fn Shelf.regroup(edit self, id: RecordId, group: GroupId) {
-  claim @has_same_records(old self)
-
-  record = @remove(id)
-  @add(group, record)
+spec fn has_distinct_ids(records: [Record]) -> Bool {
+  every a in records {
+    every b in records {
+      if a.id == b.id { a == b }
+    }
+  }
 }
 
-spec fn Shelf.has_same_records(self, other: Shelf) -> Bool {
-  every id: RecordId { @record(id) == other.record(id) }
+proof fn ids_choose_part(held: [Record], part: [Record], ids: [RecordId]) {
+  require has_distinct_ids(held), every record in part { held.has(record) }
+  require is_closed(held, part), ids == part.map(record => record.id)
+
+  claim every record in held { ids.has(record.id) == part.has(record) }
+  claim every a in held {
+    every b in held {
+      if are_linked(a, b) { ids.has(a.id) == ids.has(b.id) }
+    }
+  }
+}
+
+spec fn Shelf.keeps_linked_together(self, records: [Record]) -> Bool {
+  every a in records {
+    every b in records {
+      if are_linked(a, b) { @group_of(a.id) == @group_of(b.id) }
+    }
+  }
+}
+
+// No record has changed groups, except from `group` to one of `new_groups`, which were all empty.
+spec fn Shelf.moves_only(self, before: Shelf, group: GroupId, new_groups: [GroupId]) -> Bool {
+  (every new_group in new_groups { new_group > before.groups_made }) and every id: RecordId {
+    @group_of(id) == before.group_of(id)
+      or (before.group_of(id) == group and @group_of(id) is some(now) and new_groups.has(now))
+  }
+}
+
+fn Shelf.regroup(edit self, ids: [RecordId], group: GroupId) {
+  claim @has_same_records(old self) and @groups_made == old @groups_made
+  claim every id: RecordId {
+    @group_of(id) == if ids.has(id) { group } else { (old self).group_of(id) }
+  }
+
+  for at, id in ids {
+    invariant @has_same_records(old self) and @groups_made == old @groups_made
+    invariant every other: RecordId {
+      @group_of(other) == if ids[..at].has(other) { group } else { (old self).group_of(other) }
+    }
+
+    record = @remove(id)
+    @add(group, record)
+  }
+}
+
+pub spec fn Shelf.has_same_records(self, other: Shelf) -> Bool {
+  @record_count() == other.record_count() and every id: RecordId { @record(id) == other.record(id) }
 }
