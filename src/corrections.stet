@@ -2,6 +2,8 @@
 part of node
 
 fn Node.correct(edit self, record: Record, group: GroupId, edit work: Work) {
+  claim @moves_nothing(work, old self, old work)
+
   // A correction that had to chase the record may have been overtaken by a later one.
   previous = @shelf.revise(record) else return
   work.note(:corrected(record.id))
@@ -25,6 +27,8 @@ fn Node.split(edit self, group: GroupId, edit work: Work) {
 
 // A node that's over capacity offers the groups that have split off to others, smallest first.
 fn Node.offer_excess(edit self, groups: [GroupId], edit work: Work) {
+  claim @moves_nothing(work, old self, old work)
+
   var excess = -@room()
   for side in groups.map(group => @side(group)).sorted_by(each => each.size) {
     if excess <= 0 { break }
@@ -35,6 +39,8 @@ fn Node.offer_excess(edit self, groups: [GroupId], edit work: Work) {
 }
 
 fn Node.consider_adopting(edit self, side: Side, round: Round, edit work: Work) {
+  claim @moves_nothing(work, old self, old work)
+
   match round.answer(@room(), incoming: side.size) {
     :pass_on(next) => {
       work.note(:lacked_room(side.size))

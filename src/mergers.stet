@@ -38,6 +38,8 @@ fn Node.answer_proposal(
   proposal: Proposal,
   edit work: Work,
 ) {
+  claim @moves_nothing(work, old self, old work)
+
   ours = @side(group)
   theirs = proposal.side
   if @is_moot(id, proposal.identifier, proposal.record) {
@@ -56,6 +58,8 @@ fn Node.answer_proposal(
 }
 
 fn Node.begin_merger(edit self, merger: Merger, ours: GroupId, edit work: Work) {
+  claim @moves_nothing(work, old self, old work)
+
   @locked.add(ours)
   if merger.larger.node == merger.smaller.node {
     @shelf.merge(merger.smaller.group, into: merger.larger.group)
@@ -69,6 +73,8 @@ fn Node.begin_merger(edit self, merger: Merger, ours: GroupId, edit work: Work) 
 }
 
 fn Node.consider_hosting(edit self, merger: Merger, round: Round, edit work: Work) {
+  claim @moves_nothing(work, old self, old work)
+
   movers = merger.movers(@id)
   incoming = movers.sum(side => side.size)
   match round.answer(@room(), incoming) {
@@ -85,6 +91,8 @@ fn Node.consider_hosting(edit self, merger: Merger, round: Round, edit work: Wor
 
 // Sets room aside for these groups, and sends for them.
 fn Node.fetch(edit self, movers: [Side], into: GroupId, edit work: Work) {
+  claim @moves_nothing(work, old self, old work)
+
   @locked.add(into)
   for side in movers {
     @awaited.get_or_insert(into, 0) += side.size
@@ -95,6 +103,8 @@ fn Node.fetch(edit self, movers: [Side], into: GroupId, edit work: Work) {
 
 // The records leave the shelf and enter the parcel in one step, so they're never in both.
 fn Node.ship(edit self, group: GroupId, to: Destination, edit work: Work) {
+  claim conserves(old @shelf, (old work).cargo(), @shelf, work.cargo())
+
   records = @shelf.remove_group(group)
   for record in records { @forwarding[record.id] = to.node }
   @send(to.node, :parcel(to.group, records), edit work)
@@ -105,6 +115,8 @@ fn Node.ship(edit self, group: GroupId, to: Destination, edit work: Work) {
 }
 
 fn Node.unpack(edit self, into: GroupId, records: [Record], edit work: Work) {
+  claim conserves(old @shelf, records + (old work).cargo(), @shelf, work.cargo())
+
   for record in records {
     @shelf.add(into, record)
     for identifier in record.identifiers { @last_holders[identifier] = record.id }

@@ -37,10 +37,21 @@ pub data Found { record: RecordId, home: NodeId, editions: List<RecordId> }
 
 // The records that exist only in this message.
 pub fn Message.cargo(self) -> List<RecordId> {
+  claim result == @records().map(record => record.id)
+
   match self {
     :admit(record, _) => [record.id]
     :parcel(_, records) => records.map(record => record.id)
     :about(_, _) | :notify(_, _) | :find_host(_, _) | :find_home(_, _) => []
     :fetch(_, _) | :release(_) | :found(_) => []
+  }
+}
+
+// The same, whole, for claims.
+pub spec fn Message.records(self) -> [Record] {
+  match self {
+    :admit(record, _) => [record]
+    :parcel(_, records) => records
+    else => []
   }
 }

@@ -5,11 +5,11 @@
 import ./events { Event }
 import ./messages { Destination, Envelope, Found, Message, Proposal, Request, Sighting }
 import ./placement { Merger, NodeId, Round, Side }
-import ./records { Identifier, Record, RecordId }
+import ./records { Identifier, Record, RecordId, copies_of, successors_of }
 import ./registry { Holders, Notice, registrar_of }
 import ./shelf { GroupId, Shelf }
 
-part corrections, mergers
+part conservation, corrections, mergers
 
 pub type Node {
   id: NodeId,
@@ -49,13 +49,23 @@ pub fn Node.new(id: NodeId, node_count: Size, capacity: Size) -> Node {
 }
 
 pub fn Node.receive(edit self, take message: Message) -> Step {
+  claim conserves(old @shelf, message.records(), @shelf, result.cargo())
+
   var work = Work {}
+  spec came = message.records()
   work.local.push_back(message)
-  while work.local.pop_front() is some(next) { @handle(next, edit work) }
+  while work.local.pop_front() is some(next) {
+    invariant conserves(old @shelf, came, @shelf, work.cargo())
+
+    @handle(next, edit work)
+  }
+
   work.step
 }
 
 fn Node.handle(edit self, message: Message, edit work: Work) {
+  claim conserves(old @shelf, message.records() + (old work).cargo(), @shelf, work.cargo())
+
   match message {
     :admit(record, round) => @admit(record, round, edit work)
     :about(id, request) => @route(id, request, edit work)
@@ -70,6 +80,9 @@ fn Node.handle(edit self, message: Message, edit work: Work) {
 }
 
 fn Node.send(self, to: NodeId, take message: Message, edit work: Work) {
+  claim if message.records().size == 0 { work.cargo() == (old work).cargo() }
+  claim conserves(@shelf, message.records() + (old work).cargo(), @shelf, work.cargo())
+
   if to == @id {
     work.local.push_back(message)
   } else {
@@ -81,6 +94,8 @@ fn Node.send(self, to: NodeId, take message: Message, edit work: Work) {
 fn Node.room(self) -> Int { @capacity - @shelf.record_count() - @reserved }
 
 fn Node.admit(edit self, record: Record, round: Round, edit work: Work) {
+  claim conserves(old @shelf, [record] + (old work).cargo(), @shelf, work.cargo())
+
   if round.answer(@room(), incoming: 1) is :pass_on(next) {
     work.note(:lacked_room(1))
     @forwarding[record.id] = next.host()
@@ -97,6 +112,8 @@ fn Node.admit(edit self, record: Record, round: Round, edit work: Work) {
 // The registrars would find every link in the end. Trying this node's own records first stops them
 // from being carried off one at a time, when together they're the larger group.
 fn Node.seek_links(edit self, record: Record, gained: [Identifier], edit work: Work) {
+  claim @moves_nothing(work, old self, old work)
+
   for identifier in gained {
     if @last_holders.put(identifier, record.id) is some(other)
         and @shelf.record(other) is not none {
@@ -113,6 +130,8 @@ fn Node.seek_links(edit self, record: Record, gained: [Identifier], edit work: W
 
 // Tells their registrars that a record has gained or lost these identifiers.
 fn Node.announce(self, record: Record, identifiers: [Identifier], is_held: Bool, edit work: Work) {
+  claim work.cargo() == (old work).cargo()
+
   for identifier in identifiers {
     notice = Notice { identifier, record: record.id, version: record.version, is_held }
     @send(registrar_of(identifier, @node_count), :notify(notice, @id), edit work)
@@ -120,6 +139,8 @@ fn Node.announce(self, record: Record, identifiers: [Identifier], is_held: Bool,
 }
 
 fn Node.register(edit self, notice: Notice, home: NodeId, edit work: Work) {
+  claim @moves_nothing(work, old self, old work)
+
   @sightings[notice.record] = home
   introductions = @holders.get_or_insert(notice.identifier, Holders()).update(notice)
   for (earlier, later) in introductions {
@@ -129,6 +150,8 @@ fn Node.register(edit self, notice: Notice, home: NodeId, edit work: Work) {
 }
 
 fn Node.route(edit self, id: RecordId, request: Request, edit work: Work) {
+  claim @moves_nothing(work, old self, old work)
+
   group = @shelf.group_of(id) else {
     @send(@forwarding[id], :about(id, request), edit work)
     return
@@ -155,6 +178,8 @@ fn Node.postpone(edit self, group: GroupId, id: RecordId, take request: Request)
 
 // Takes up the postponed requests in order, until one of them locks the group again.
 fn Node.unlock(edit self, group: GroupId, edit work: Work) {
+  claim @moves_nothing(work, old self, old work)
+
   @locked.swap_remove(group)
   while not @locked.has(group) and @postponed.has(group) {
     match @postponed[group].pop_front() {

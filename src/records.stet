@@ -16,6 +16,19 @@ pub fn Record.identifiers_not_in(self, other: Record) -> List<Identifier> {
   Set.of(@identifiers).difference(Set.of(other.identifiers)).into_list()
 }
 
+// A record may only ever be replaced by a later version of itself.
+pub spec fn Record.is_or_replaces(self, other: Record) -> Bool {
+  self == other or (@id == other.id and @version > other.version)
+}
+
+pub spec fn copies_of(records: [Record], id: RecordId) -> Int {
+  records.count(each => each.id == id)
+}
+
+pub spec fn successors_of(records: [Record], record: Record) -> Int {
+  records.count(each => each.is_or_replaces(record))
+}
+
 pub spec fn are_linked(a: Record, b: Record) -> Bool {
   any identifier: Identifier { carries(a, identifier) and carries(b, identifier) }
 }

@@ -1,6 +1,7 @@
 // The records that one node holds, and the groups that it lists them in.
 import ./records {
-  Record, RecordId, are_connected, are_linked, connected_sets, divides, is_closed, is_connected,
+  Record, RecordId, are_connected, are_linked, connected_sets, copies_of, successors_of, divides,
+  is_closed, is_connected,
 }
 
 // A node never uses the same number for two groups.
@@ -123,9 +124,12 @@ pub fn Shelf.remove_group(edit self, group: GroupId) -> List<Record> {
     @entries.get(id) == if (old self).group_of(id) == group { none } else { (old @entries).get(id) }
   }
 
+  claim (old self).is_divided_into(self, result)
+
   ids = @ids_in(group)
   var removed = List<Record>()
   for at, id in ids {
+    invariant (old self).is_divided_into(self, removed)
     invariant removed.map(record => record.id) == ids[..at]
     invariant every record in removed { (old self).record(record.id) == record }
     invariant every other: RecordId {
@@ -258,4 +262,30 @@ fn Shelf.regroup(edit self, ids: [RecordId], group: GroupId) {
 
 pub spec fn Shelf.has_same_records(self, other: Shelf) -> Bool {
   @record_count() == other.record_count() and every id: RecordId { @record(id) == other.record(id) }
+}
+
+// It has the same records as `before`, or later versions of them.
+pub spec fn Shelf.is_revision_of(self, before: Shelf) -> Bool {
+  @record_count() == before.record_count() and every id: RecordId {
+    match before.record(id) {
+      some(was) => @record(id) is some(now) and now.is_or_replaces(was)
+      none => @record(id) is none
+    }
+  }
+}
+
+pub spec fn Shelf.copies_of(self, id: RecordId) -> Int { Int(@record(id) is not none) }
+
+pub spec fn Shelf.successors_of(self, record: Record) -> Int {
+  Int(@record(record.id) is some(held) and held.is_or_replaces(record))
+}
+
+spec fn Shelf.is_divided_into(self, rest: Shelf, removed: [Record]) -> Bool {
+  @record_count() == rest.record_count() + removed.size
+    and (every id: RecordId {
+      @copies_of(id) == rest.copies_of(id) + copies_of(removed, id)
+    })
+    and every record: Record {
+      @successors_of(record) == rest.successors_of(record) + successors_of(removed, record)
+    }
 }
