@@ -40,6 +40,16 @@ fn Node.offer_excess(edit self, groups: [GroupId], edit work: Work) {
 
 fn Node.consider_adopting(edit self, side: Side, round: Round, edit work: Work) {
   claim @moves_nothing(work, old self, old work)
+  claim if not (old self).must_accept(side.size, round) {
+    spec next = round.passed_on()
+    identical(self, old self) and work.has_sent(old work, @id, [
+      Envelope { to: next.host(), message: :find_home(side, next) },
+    ])
+  } else if side.node != @id {
+    @has_fetched(work, old self, old work, [side], (old @shelf).next_group())
+  } else {
+    @load() == (old self).load()
+  }
 
   match round.answer(@room(), incoming: side.size) {
     :pass_on(next) => {

@@ -14,6 +14,17 @@ fn Node.follow_link(
   other: Sighting,
   edit work: Work,
 ) {
+  // A group is locked before it proposes, and says how many records it has.
+  claim if (old self).is_moot(id, identifier, other.record) {
+    identical(self, old self) and identical(work, old work)
+  } else {
+    spec side = Side { node: @id, group, size: @shelf.size_of(group) }
+    spec request = Request.propose(Proposal { side, record: id, identifier })
+    @locked.has(group) and work.has_sent(old work, @id, [
+      Envelope { to: other.node, message: :about(other.record, request) },
+    ])
+  }
+
   if @is_moot(id, identifier, other.record) { return }
 
   @locked.add(group)
@@ -40,6 +51,13 @@ fn Node.answer_proposal(
 ) {
   claim @moves_nothing(work, old self, old work)
 
+  // A merger is planned with the number of records that our group has now.
+  spec listed = Side { node: old @id, group, size: (old @shelf).size_of(group) }
+  spec is_live = not (old self).is_moot(id, proposal.identifier, proposal.record)
+  claim if is_live and not (old @locked).has(group) and proposal.side.node != @id {
+    @locked.has(group) and @has_sought_host(work, old work, Merger.of(listed, proposal.side))
+  }
+
   ours = @side(group)
   theirs = proposal.side
   if @is_moot(id, proposal.identifier, proposal.record) {
@@ -59,6 +77,9 @@ fn Node.answer_proposal(
 
 fn Node.begin_merger(edit self, merger: Merger, ours: GroupId, edit work: Work) {
   claim @moves_nothing(work, old self, old work)
+  claim if merger.larger.node != merger.smaller.node {
+    @locked.has(ours) and @has_sought_host(work, old work, merger)
+  }
 
   @locked.add(ours)
   if merger.larger.node == merger.smaller.node {
@@ -72,8 +93,37 @@ fn Node.begin_merger(edit self, merger: Merger, ours: GroupId, edit work: Work) 
   }
 }
 
+// The larger group's node is the first to be asked for room.
+spec fn Node.has_sought_host(self, work: Work, work_before: Work, merger: Merger) -> Bool {
+  (first, second) = (merger.larger.node, merger.smaller.node)
+  if first == second or max(first, second) >= @node_count { return false }
+
+  request = Message.find_host(merger, merger.round(@node_count))
+  work.has_sent(work_before, @id, [Envelope { to: first, message: request }])
+}
+
 fn Node.consider_hosting(edit self, merger: Merger, round: Round, edit work: Work) {
   claim @moves_nothing(work, old self, old work)
+
+  // A node that has room sends for just the groups that are elsewhere. Otherwise it asks the next.
+  spec elsewhere = [merger.larger, merger.smaller].filter(side => side.node != old @id)
+  spec needed = elsewhere.sum(side => side.size)
+  claim if (old self).must_accept(needed, round) {
+    spec host_group = if merger.larger.node == @id {
+      merger.larger.group
+    } else if merger.smaller.node == @id {
+      merger.smaller.group
+    } else {
+      (old @shelf).next_group()
+    }
+
+    @has_fetched(work, old self, old work, elsewhere, host_group)
+  } else {
+    spec next = round.passed_on()
+    identical(self, old self) and work.has_sent(old work, @id, [
+      Envelope { to: next.host(), message: :find_host(merger, next) },
+    ])
+  }
 
   movers = merger.movers(@id)
   incoming = movers.sum(side => side.size)
@@ -92,18 +142,42 @@ fn Node.consider_hosting(edit self, merger: Merger, round: Round, edit work: Wor
 // Sets room aside for these groups, and sends for them.
 fn Node.fetch(edit self, movers: [Side], into: GroupId, edit work: Work) {
   claim @moves_nothing(work, old self, old work)
+  claim @has_fetched(work, old self, old work, movers, into)
 
   @locked.add(into)
-  for side in movers {
+  for at, side in movers {
+    invariant @moves_nothing(work, old self, old work)
+    invariant @has_fetched(work, old self, old work, movers[..at], into)
+
     @awaited.get_or_insert(into, 0) += side.size
     @reserved += side.size
     @send(side.node, :fetch(side.group, Destination { node: @id, group: into }), edit work)
   }
 }
 
+spec fn Node.has_fetched(
+  self,
+  work: Work,
+  before: Node,
+  work_before: Work,
+  sides: [Side],
+  into: GroupId,
+) -> Bool {
+  here = Destination { node: @id, group: into }
+  fetches = sides.map(side => Envelope { to: side.node, message: :fetch(side.group, here) })
+  @load() == before.load() + sides.sum(side => side.size)
+    and @locked.has(into)
+    and work.has_sent(work_before, @id, fetches)
+}
+
 // The records leave the shelf and enter the parcel in one step, so they're never in both.
 fn Node.ship(edit self, group: GroupId, to: Destination, edit work: Work) {
   claim conserves(old @shelf, (old work).cargo(), @shelf, work.cargo())
+  claim @load() == (old self).load() - (old @shelf).size_of(group)
+  claim every id: RecordId {
+    @shelf.copies_of(id)
+      == if (old @shelf).group_of(id) == group { 0 } else { (old @shelf).copies_of(id) }
+  }
 
   records = @shelf.remove_group(group)
   for record in records { @forwarding[record.id] = to.node }
@@ -116,8 +190,12 @@ fn Node.ship(edit self, group: GroupId, to: Destination, edit work: Work) {
 
 fn Node.unpack(edit self, into: GroupId, records: [Record], edit work: Work) {
   claim conserves(old @shelf, records + (old work).cargo(), @shelf, work.cargo())
+  claim @load() == (old self).load()
 
-  for record in records {
+  for at, record in records {
+    invariant conserves(old @shelf, records[..at], @shelf, [])
+    invariant @shelf.record_count() == (old @shelf).record_count() + at
+
     @shelf.add(into, record)
     for identifier in record.identifiers { @last_holders[identifier] = record.id }
   }
@@ -126,6 +204,7 @@ fn Node.unpack(edit self, into: GroupId, records: [Record], edit work: Work) {
 
   @reserved -= records.size
   @awaited[into] -= records.size
+  prove @reserved == @awaited.values().sum()
   if @awaited[into] == 0 {
     @awaited.swap_remove(into)
     @unlock(into, edit work)

@@ -55,3 +55,9 @@ pub spec fn Message.records(self) -> [Record] {
     else => []
   }
 }
+
+// It asks for room, and every node has refused.
+pub spec fn Message.is_last_resort(self) -> Bool {
+  self is :admit(_, round) | :find_host(_, round) | :find_home(_, round)
+    and round.refusals == round.node_count
+}

@@ -35,6 +35,7 @@ pub type Node {
   awaited: Map<GroupId, Size> = Map(),
   reserved: Size = 0,
 }
+  claim @reserved == @awaited.values().sum()
 
 // What a node does in answer to one message.
 pub data Step { sends: List<Envelope> = [], events: List<Event> = [] }
@@ -66,6 +67,10 @@ pub fn Node.receive(edit self, take message: Message) -> Step {
 fn Node.handle(edit self, message: Message, edit work: Work) {
   claim conserves(old @shelf, message.records() + (old work).cargo(), @shelf, work.cargo())
 
+  // A node only goes over its capacity, or further over it, for records that every node has
+  // refused.
+  claim @load() <= max((old self).load(), @capacity) or message.is_last_resort()
+
   match message {
     :admit(record, round) => @admit(record, round, edit work)
     :about(id, request) => @route(id, request, edit work)
@@ -80,6 +85,7 @@ fn Node.handle(edit self, message: Message, edit work: Work) {
 }
 
 fn Node.send(self, to: NodeId, take message: Message, edit work: Work) {
+  claim work.has_sent(old work, @id, [Envelope { to, message }])
   claim if message.records().size == 0 { work.cargo() == (old work).cargo() }
   claim conserves(@shelf, message.records() + (old work).cargo(), @shelf, work.cargo())
 
@@ -90,11 +96,37 @@ fn Node.send(self, to: NodeId, take message: Message, edit work: Work) {
   }
 }
 
+// Since `before`, the node at `from` has sent just these messages.
+spec fn Work.has_sent(self, before: Work, from: NodeId, mail: [Envelope]) -> Bool {
+  @step.sends == before.step.sends + mail.filter(sent => sent.to != from)
+    and @local.items()
+      == before.local.items() + mail.filter(sent => sent.to == from).map(sent => sent.message)
+}
+
+// The records that the node holds, and those that it has sent for.
+spec fn Node.load(self) -> Int { @shelf.record_count() + @awaited.values().sum() }
+
+spec fn Node.must_accept(self, incoming: Int, round: Round) -> Bool {
+  @load() + incoming <= @capacity or round.refusals == round.node_count
+}
+
 // This is negative if the node is over capacity.
-fn Node.room(self) -> Int { @capacity - @shelf.record_count() - @reserved }
+fn Node.room(self) -> Int {
+  claim result == @capacity - @load()
+
+  @capacity - @shelf.record_count() - @reserved
+}
 
 fn Node.admit(edit self, record: Record, round: Round, edit work: Work) {
   claim conserves(old @shelf, [record] + (old work).cargo(), @shelf, work.cargo())
+  claim if (old self).must_accept(1, round) {
+    @shelf.record(record.id) == record and @load() == (old self).load() + 1
+  } else {
+    spec next = round.passed_on()
+    @load() == (old self).load() and work.has_sent(old work, @id, [
+      Envelope { to: next.host(), message: :admit(record, next) },
+    ])
+  }
 
   if round.answer(@room(), incoming: 1) is :pass_on(next) {
     work.note(:lacked_room(1))

@@ -35,6 +35,8 @@ pub fn Merger.of(a: Side, b: Side) -> Merger {
 // The groups that have to travel if this node is the host.
 pub fn Merger.movers(self, host: NodeId) -> List<Side> {
   claim if host == @larger.node and host != @smaller.node { result == [@smaller] }
+  claim if host == @smaller.node and host != @larger.node { result == [@larger] }
+  claim if host != @larger.node and host != @smaller.node { result == [@larger, @smaller] }
 
   [@larger, @smaller].filter(side => side.node != host)
 }
@@ -74,6 +76,11 @@ pub fn Round.starting_at(first: NodeId, node_count: Size) -> Round {
 
 // The node whose turn it is.
 pub fn Round.host(self) -> NodeId { @host_after(@refusals) }
+
+// The round once that node has refused too.
+pub spec fn Round.passed_on(self) -> Round {
+  Round { ..self, refusals: min(@refusals + 1, @node_count) }
+}
 
 pub fn Round.is_refused_by_all(self) -> Bool { @refusals == @node_count }
 

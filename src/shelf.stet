@@ -59,10 +59,13 @@ pub fn Shelf.records_in(self, group: GroupId) -> List<Record> {
   @ids_in(group).map(id => @entries[id].record)
 }
 
+pub spec fn Shelf.next_group(self) -> Int { @groups_made + 1 }
+
 // The group is listed once it has a record.
 pub fn Shelf.new_group(edit self) -> GroupId {
   claim every id: RecordId { @group_of(id) != result }
-  claim identical(self, Shelf { ..old self, groups_made: result }) and result > old @groups_made
+  claim identical(self, Shelf { ..old self, groups_made: result })
+    and result == (old self).next_group()
 
   @groups_made += 1
   @groups_made
@@ -124,7 +127,7 @@ pub fn Shelf.remove_group(edit self, group: GroupId) -> List<Record> {
     @entries.get(id) == if (old self).group_of(id) == group { none } else { (old @entries).get(id) }
   }
 
-  claim (old self).is_divided_into(self, result)
+  claim (old self).is_divided_into(self, result) and result.size == (old self).size_of(group)
 
   ids = @ids_in(group)
   var removed = List<Record>()
