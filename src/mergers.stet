@@ -58,6 +58,14 @@ fn Node.answer_proposal(
     @locked.has(group) and @has_sought_host(work, old work, Merger.of(listed, proposal.side))
   }
 
+  // Otherwise the proposer is released, unless its proposal is kept for later.
+  spec release = Envelope { to: proposal.side.node, message: :release(proposal.side.group) }
+  claim if not is_live or (old @locked).has(group) {
+    work.has_sent(old work, @id, [release])
+      or (@postponed.get(group) is some(queue)
+        and queue.items().last() == (id, Request.propose(proposal)))
+  }
+
   ours = @side(group)
   theirs = proposal.side
   if @is_moot(id, proposal.identifier, proposal.record) {

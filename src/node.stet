@@ -37,6 +37,20 @@ pub type Node {
 }
   claim @reserved == @awaited.values().sum()
 
+  // A proposal only ever waits for a group that's later than its own in the fixed order.
+  claim every group: GroupId {
+    if @postponed.get(group) is some(queue) {
+      every entry in queue.items() { may_wait(entry.1, @id, group) }
+    }
+  }
+
+  // No request is left waiting for a group that has been unlocked.
+  claim every method {
+    every group: GroupId {
+      if @has_stranded(group) { (old self).has_stranded(group) }
+    }
+  }
+
 // What a node does in answer to one message.
 pub data Step { sends: List<Envelope> = [], events: List<Event> = [] }
 
@@ -46,6 +60,8 @@ data Work { step: Step = Step {}, local: Deque<Message> = Deque() }
 fn Work.note(edit self, take event: Event) { @step.events.push(event) }
 
 pub fn Node.new(id: NodeId, node_count: Size, capacity: Size) -> Node {
+  claim result.is_idle() and result.shelf.record_count() == 0
+
   Node { id, node_count, capacity, shelf: Shelf() }
 }
 
@@ -204,16 +220,37 @@ fn Node.answer_search(self, id: RecordId, group: GroupId, reply_to: NodeId, edit
   @send(reply_to, :found(found), edit work)
 }
 
+// Only a proposal keeps another group locked while it waits.
+spec fn may_wait(request: Request, node: NodeId, group: GroupId) -> Bool {
+  if request is :propose(proposal) {
+    (proposal.side.node, proposal.side.group) < (node, group)
+  } else {
+    true
+  }
+}
+
+spec fn Node.has_stranded(self, group: GroupId) -> Bool {
+  @postponed.has(group) and not @locked.has(group)
+}
+
 fn Node.postpone(edit self, group: GroupId, id: RecordId, take request: Request) {
+  proved require @locked.has(group) and may_wait(request, @id, group)
+
   @postponed.get_or_insert(group, Deque()).push_back((id, request))
 }
 
 // Takes up the postponed requests in order, until one of them locks the group again.
 fn Node.unlock(edit self, group: GroupId, edit work: Work) {
   claim @moves_nothing(work, old self, old work)
+  claim not @has_stranded(group)
 
   @locked.swap_remove(group)
   while not @locked.has(group) and @postponed.has(group) {
+    invariant @moves_nothing(work, old self, old work)
+    invariant every other: GroupId {
+      if other != group and @has_stranded(other) { (old self).has_stranded(other) }
+    }
+
     match @postponed[group].pop_front() {
       some((id, request)) => @route(id, request, edit work)
       none => @postponed.swap_remove(group)
