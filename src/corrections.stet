@@ -3,6 +3,14 @@ part of node
 
 fn Node.correct(edit self, record: Record, group: GroupId, edit work: Work) {
   claim @moves_nothing(work, old self, old work)
+  claim @shelf.record(record.id) is some(held) and held.version >= record.version
+
+  // If it withdraws an identifier, the group falls into the sets that the rest still connect.
+  spec revised =
+    (old @shelf).listed_in(group).map(each => if each.id == record.id { record } else { each })
+  claim if (old @shelf).record(record.id) is some(held) and withdraws_from(record, held) {
+    @shelf.groups_by_links(revised)
+  }
 
   // A correction that had to chase the record may have been overtaken by a later one.
   previous = @shelf.revise(record) else return
@@ -12,11 +20,23 @@ fn Node.correct(edit self, record: Record, group: GroupId, edit work: Work) {
   @announce(record, withdrawn, is_held: false, edit work)
   @seek_links(record, record.identifiers_not_in(previous), edit work)
 
-  if not withdrawn.is_empty() { @split(group, edit work) }
+  if not withdrawn.is_empty() {
+    prove @shelf.listed_in(group) == revised
+    @split(group, edit work)
+  }
+}
+
+spec fn withdraws_from(correction: Record, held: Record) -> Bool {
+  correction.version > held.version
+    and any identifier in held.identifiers { not correction.identifiers.has(identifier) }
 }
 
 // The whole group is here, so it can be split without asking any other node.
 fn Node.split(edit self, group: GroupId, edit work: Work) {
+  claim @moves_nothing(work, old self, old work)
+  claim @shelf.has_same_records(old @shelf)
+  claim @shelf.groups_by_links((old @shelf).listed_in(group))
+
   new_groups = @shelf.split(group)
   if new_groups.is_empty() { return }
 

@@ -62,8 +62,7 @@ fn Node.answer_proposal(
   spec release = Envelope { to: proposal.side.node, message: :release(proposal.side.group) }
   claim if not is_live or (old @locked).has(group) {
     work.has_sent(old work, @id, [release])
-      or (@postponed.get(group) is some(queue)
-        and queue.items().last() == (id, Request.propose(proposal)))
+      or @has_postponed(old self, group, id, :propose(proposal))
   }
 
   ours = @side(group)

@@ -200,6 +200,16 @@ fn Node.register(edit self, notice: Notice, home: NodeId, edit work: Work) {
 fn Node.route(edit self, id: RecordId, request: Request, edit work: Work) {
   claim @moves_nothing(work, old self, old work)
 
+  // A correction is never dropped. It follows its record, or waits for its group, or takes effect.
+  claim if request is :correct(record) {
+    match (old @shelf).group_of(id) {
+      none => @forwarding.get(id) is some(to)
+        and work.has_sent(old work, @id, [Envelope { to, message: :about(id, request) }])
+      some(group) if (old @locked).has(group) => @has_postponed(old self, group, id, request)
+      some(_) => @shelf.record(record.id) is some(held) and held.version >= record.version
+    }
+  }
+
   group = @shelf.group_of(id) else {
     @send(@forwarding[id], :about(id, request), edit work)
     return
@@ -227,6 +237,20 @@ spec fn may_wait(request: Request, node: NodeId, group: GroupId) -> Bool {
   } else {
     true
   }
+}
+
+spec fn Node.waiting_for(self, group: GroupId) -> [(RecordId, Request)] {
+  if @postponed.get(group) is some(queue) { queue.items() } else { [] }
+}
+
+spec fn Node.has_postponed(
+  self,
+  before: Node,
+  group: GroupId,
+  id: RecordId,
+  request: Request,
+) -> Bool {
+  @waiting_for(group) == before.waiting_for(group) + [(id, request)]
 }
 
 spec fn Node.has_stranded(self, group: GroupId) -> Bool {

@@ -13,6 +13,10 @@ pub data Record {
 }
 
 pub fn Record.identifiers_not_in(self, other: Record) -> List<Identifier> {
+  claim every identifier: Identifier {
+    result.has(identifier) == (carries(self, identifier) and not carries(other, identifier))
+  }
+
   Set.of(@identifiers).difference(Set.of(other.identifiers)).into_list()
 }
 

@@ -47,7 +47,7 @@ pub fn Shelf.ids_in(self, group: GroupId) -> List<RecordId> {
   @members[group].keys()
 }
 
-pub fn Shelf.records_in(self, group: GroupId) -> List<Record> {
+pub spec fn Shelf.listed_in(self, group: GroupId) -> [Record] {
   claim every record in result {
     @record(record.id) == record and @group_of(record.id) == group
   }
@@ -55,6 +55,13 @@ pub fn Shelf.records_in(self, group: GroupId) -> List<Record> {
   claim every id: RecordId {
     if @group_of(id) == group { @record(id) is some(record) and result.has(record) }
   }
+
+  ids = @members.get(group) else return []
+  ids.keys().map(id => @entries[id].record)
+}
+
+pub fn Shelf.records_in(self, group: GroupId) -> List<Record> {
+  claim result == @listed_in(group)
 
   @ids_in(group).map(id => @entries[id].record)
 }
@@ -157,16 +164,10 @@ pub fn Shelf.merge(edit self, group: GroupId, into: GroupId) {
 
 // Keeps the largest connected part of a group, and returns the new groups that the others form.
 pub fn Shelf.split(edit self, group: GroupId) -> List<GroupId> {
-  spec held = (old self).records_in(group)
+  spec held = (old self).listed_in(group)
   claim @has_same_records(old self)
 
-  // Two of its records stay together if they're linked, and only if a chain of links connects them.
-  claim @keeps_linked_together(held)
-  claim every a in held {
-    every b in held {
-      if @group_of(a.id) == @group_of(b.id) { are_connected(held, a, b) }
-    }
-  }
+  claim @groups_by_links(held)
 
   // The other groups neither gain nor lose a record.
   claim @moves_only(old self, group, result)
@@ -179,7 +180,7 @@ pub fn Shelf.split(edit self, group: GroupId) -> List<GroupId> {
   prove every part in parts { is_closed(held, part) and is_connected(held, part) }
   for at, part in parts[1..] {
     invariant @has_same_records(old self) and @moves_only(old self, group, new_groups)
-    invariant group <= old @groups_made <= @groups_made
+    invariant old @groups_made <= @groups_made
     invariant @keeps_linked_together(held)
     invariant every a in held {
       every b in held {
@@ -226,6 +227,15 @@ proof fn ids_choose_part(held: [Record], part: [Record], ids: [RecordId]) {
   claim every a in held {
     every b in held {
       if are_linked(a, b) { ids.has(a.id) == ids.has(b.id) }
+    }
+  }
+}
+
+// Two of the records are together if they're linked, and only if a chain of links connects them.
+pub spec fn Shelf.groups_by_links(self, records: [Record]) -> Bool {
+  @keeps_linked_together(records) and every a in records {
+    every b in records {
+      if @group_of(a.id) == @group_of(b.id) { are_connected(records, a, b) }
     }
   }
 }
