@@ -6,7 +6,7 @@ import ./node { Node }
 import ./placement { NodeId, Round }
 import ./records { Record, RecordId }
 import ./scenario { Action, NodeSpec }
-import ./transport { Packet, Transport }
+import ./transport { Packet, Transport, is_in_step }
 
 const longest_outage = 3  // of a random crash, in round trips
 
@@ -54,6 +54,23 @@ pub type Cluster {
   pub readonly totals: Totals = Totals {},
   pub readonly answers: List<Found> = [],         // in the order that they reached the desk
   pub readonly news: List<(NodeId, Event)> = [],  // what has happened since `watch` was last called
+}
+  claim @machines.size == @nodes.size + 1
+  claim every address, machine in @machines { machine.transport.address == address }
+
+  // Whatever the network does, each machine is handed just what was sent to it, once and in order.
+  claim every sender in @machines {
+    every receiver in @machines { is_in_step(sender.transport, receiver.transport) }
+  }
+  claim every next in @agenda.items() { is_possible(next.happening, @machines) }
+
+// The network may lose, repeat or delay a packet, but doesn't make one up.
+spec fn is_possible(happening: Happening, machines: [Machine]) -> Bool {
+  if happening is :arrival(packet) { was_sent(packet, machines) } else { true }
+}
+
+spec fn was_sent(packet: Packet, machines: [Machine]) -> Bool {
+  packet.from < machines.size and packet.is_from(machines[packet.from].transport)
 }
 
 pub fn Cluster.new(specs: [NodeSpec], faults: Faults, seed: Int) -> Cluster {
@@ -122,11 +139,15 @@ fn Cluster.show<E>(edit self, watch: fn(Cluster) fails E) {
 }
 
 fn Cluster.pop_due(edit self, until: Int?) -> Scheduled? {
+  claim if result is some(next) { is_possible(next.happening, @machines) }
+
   if until is some(time) and (try @agenda.peek()).time > time { return none }
   @agenda.pop(is_sooner)
 }
 
 fn Cluster.arrive(edit self, packet: Packet, serial: Int) {
+  proved require was_sent(packet, @machines)
+
   if @is_down(packet.to) { return }
 
   edit newest = @newest_arrived.get_or_insert((packet.from, packet.to), serial)
@@ -159,6 +180,10 @@ fn Cluster.crash(edit self, node: NodeId, ticks: Int) {
 fn Cluster.is_down(self, address: NodeId) -> Bool { @now < @machines[address].down_until }
 
 fn Cluster.deliver(edit self, to: NodeId, message: Message, edit wire: List<Packet>) {
+  proved require every packet in wire { was_sent(packet, @machines) }
+
+  claim every packet in wire { was_sent(packet, @machines) }
+
   if message is :found(answer) {
     @answers.push(answer)
     return
@@ -191,6 +216,8 @@ fn Cluster.resend(edit self, address: NodeId) {
 
 // Exposes a machine's packets to the network's faults, and sets its timer if it needs one.
 fn Cluster.transmit(edit self, from: NodeId, take wire: List<Packet>) {
+  proved require every packet in wire { was_sent(packet, @machines) }
+
   for packet in take wire {
     @totals.packets += 1
     if @happens(@faults.loss) {
@@ -213,11 +240,15 @@ fn Cluster.transmit(edit self, from: NodeId, take wire: List<Packet>) {
 }
 
 fn Cluster.carry(edit self, take packet: Packet) {
+  proved require was_sent(packet, @machines)
+
   delay = @rng.between(1, @faults.max_delay)
   @schedule(@now + delay, :arrival(packet))
 }
 
 fn Cluster.schedule(edit self, time: Int, take happening: Happening) {
+  proved require is_possible(happening, @machines)
+
   @scheduled_count += 1
   @agenda.push(Scheduled { time, serial: @scheduled_count, happening }, is_sooner)
 }
