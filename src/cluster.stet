@@ -1,12 +1,14 @@
 // Simulates the nodes, the catalogers' desk and the network between them. A seed fixes the run.
 import random
 import ./events { Event }
-import ./messages { Found, Message }
-import ./node { Node }
+import ./messages { Envelope, Found, Message }
+import ./node { Node, Step, conserves }
 import ./placement { NodeId, Round }
-import ./records { Record, RecordId }
+import ./records { Record, RecordId, copies_of }
 import ./scenario { Action, NodeSpec }
-import ./transport { Packet, Transport, is_in_step }
+import ./transport { Packet, Transport, hands_over_what_was_sent, is_in_step }
+
+part census, proofs/census
 
 const longest_outage = 3  // of a random crash, in round trips
 
@@ -69,11 +71,17 @@ spec fn is_possible(happening: Happening, machines: [Machine]) -> Bool {
   if happening is :arrival(packet) { was_sent(packet, machines) } else { true }
 }
 
+spec fn Cluster.has_sent(self, wire: [Packet]) -> Bool {
+  every packet in wire { was_sent(packet, @machines) }
+}
+
 spec fn was_sent(packet: Packet, machines: [Machine]) -> Bool {
   packet.from < machines.size and packet.is_from(machines[packet.from].transport)
 }
 
 pub fn Cluster.new(specs: [NodeSpec], faults: Faults, seed: Int) -> Cluster {
+  claim every id: RecordId { result.copies(id) == 0 }
+
   Cluster {
     nodes: List.filled_by(specs.size, id => Node(id, specs.size, specs[id].capacity)),
     machines: List.filled_by(specs.size + 1, id => Machine { transport: Transport(id) }),
@@ -84,7 +92,18 @@ pub fn Cluster.new(specs: [NodeSpec], faults: Faults, seed: Int) -> Cluster {
 
 // Plays the actions and lets the work settle. It calls `watch` after each thing that happens.
 pub fn Cluster.run<E>(edit self, actions: [Action], watch: fn(Cluster) fails E) {
-  for action in actions {
+  // No record is lost or repeated. Each step below has the same claim, so it holds at every moment.
+  claim if succeeds {
+    every id: RecordId {
+      @copies(id) == (old self).copies(id) + times_added(actions, id)
+    }
+  }
+
+  for at, action in actions {
+    invariant every id: RecordId {
+      @copies(id) == (old self).copies(id) + times_added(actions[..at], id)
+    }
+
     match action {
       :add(record, via) => @submit(via, :admit(record, Round.starting_at(via, @nodes.size)))
       :correct(record, via) => @submit(via, :about(record.id, :correct(record)))
@@ -107,6 +126,14 @@ pub fn Cluster.groups(self) -> List<List<Record>> {
 
 // True if no node is in the middle of anything, and every message has been confirmed.
 pub fn Cluster.is_idle(self) -> Bool {
+  claim if result {
+    every id: RecordId { @copies(id) == @shelved(id) }
+  }
+
+  proof if @machines.all(machine => not machine.transport.has_unconfirmed()) {
+    nothing_is_in_transit(@machines)
+  }
+
   @nodes.all(node => node.is_idle())
     and @machines.all(machine => not machine.transport.has_unconfirmed())
 }
@@ -114,13 +141,58 @@ pub fn Cluster.is_idle(self) -> Bool {
 fn Cluster.desk(self) -> NodeId { @nodes.size }
 
 fn Cluster.submit(edit self, to: NodeId, take message: Message) {
+  claim @has_gained(old self, [message])
+
   var wire = List<Packet>()
-  @machines[@desk()].transport.send(to, message, edit wire)
+  @post(@desk(), to, message, edit wire)
   @transmit(@desk(), wire)
 }
 
+fn Cluster.post(
+  edit self,
+  from: NodeId,
+  to: NodeId,
+  take message: Message,
+  edit wire: List<Packet>,
+) {
+  require to < @machines.size
+  proved require @has_sent(wire)
+
+  claim @has_gained(old self, [message]) and @has_sent(wire)
+
+  spec posted = message
+  @machines[from].transport.send(to, message, edit wire)
+  proof {
+    hands_over_what_was_sent((old @machines)[from].transport, (old @machines)[to].transport)
+    prove pending(@machines, from, to) == pending(old @machines, from, to) + [posted]
+    one_channel_changes(old @machines, @machines, from, to)
+  }
+}
+
+// Returns the messages that the packet makes due. The caller has to deliver them.
+fn Cluster.collect(edit self, packet: Packet, edit wire: List<Packet>) -> List<Message> {
+  proved require was_sent(packet, @machines) and @has_sent(wire)
+
+  claim (old self).has_gained(self, result) and @has_sent(wire)
+
+  due = @machines[packet.to].transport.receive(packet, edit wire)
+  proof {
+    spec (from, to) = (packet.from, packet.to)
+    prove is_in_step(@machines[from].transport, @machines[to].transport)
+    hands_over_what_was_sent(@machines[from].transport, @machines[to].transport)
+    prove pending(old @machines, from, to) == due + pending(@machines, from, to)
+    one_channel_changes(old @machines, @machines, from, to)
+  }
+
+  due
+}
+
 fn Cluster.advance<E>(edit self, until: Int?, watch: fn(Cluster) fails E) {
+  claim @has_same_copies(old self)
+
   while @pop_due(until) is some(next) {
+    invariant @has_same_copies(old self)
+
     @now = next.time
     match next.happening {
       :arrival(packet) => @arrive(packet, next.serial)
@@ -148,14 +220,20 @@ fn Cluster.pop_due(edit self, until: Int?) -> Scheduled? {
 fn Cluster.arrive(edit self, packet: Packet, serial: Int) {
   proved require was_sent(packet, @machines)
 
+  claim @has_same_copies(old self)
+
   if @is_down(packet.to) { return }
 
   edit newest = @newest_arrived.get_or_insert((packet.from, packet.to), serial)
   if serial < newest { @totals.reordered += 1 } else { newest = serial }
 
   var wire = List<Packet>()
-  due = @machines[packet.to].transport.receive(packet, edit wire)
-  for message in due { @deliver(packet.to, message, edit wire) }
+  due = @collect(packet, edit wire)
+  for at, message in due {
+    invariant (old self).has_gained(self, due[at..]) and @has_sent(wire)
+
+    @deliver(packet.to, message, edit wire)
+  }
 
   // A crash before a step is saved is like a lost packet. So crash at the awkward moment, when the
   // step has been saved and only some of its packets have left.
@@ -170,19 +248,25 @@ fn Cluster.arrive(edit self, packet: Packet, serial: Int) {
 }
 
 fn Cluster.crash(edit self, node: NodeId, ticks: Int) {
+  claim @has_same_copies(old self)
+  claim every packet: Packet {
+    was_sent(packet, @machines) == was_sent(packet, old @machines)
+  }
+
   @totals.crashes += 1
   @news.push((node, :crashed(ticks)))
   edit machine = @machines[node]
   machine.transport.lose_memory()
   machine.down_until = max(machine.down_until, @now + ticks)
+  proof no_channel_changes(old @machines, @machines)
 }
 
 fn Cluster.is_down(self, address: NodeId) -> Bool { @now < @machines[address].down_until }
 
 fn Cluster.deliver(edit self, to: NodeId, message: Message, edit wire: List<Packet>) {
-  proved require every packet in wire { was_sent(packet, @machines) }
+  proved require @has_sent(wire)
 
-  claim every packet in wire { was_sent(packet, @machines) }
+  claim @has_gained(old self, [message]) and @has_sent(wire)
 
   if message is :found(answer) {
     @answers.push(answer)
@@ -196,12 +280,18 @@ fn Cluster.deliver(edit self, to: NodeId, message: Message, edit wire: List<Pack
 
   step = @nodes[to].receive(message)
   for event in step.events { @news.push((to, event)) }
-  for sent in step.sends {
-    @machines[to].transport.send(sent.to, sent.message, edit wire)
+  spec stepped = self
+  proof step_is_counted(old @nodes, @nodes, to, message, step)
+  for at, sent in step.sends {
+    invariant @has_gained(stepped, step.sends[..at].map(each => each.message)) and @has_sent(wire)
+
+    @post(to, sent.to, sent.message, edit wire)
   }
 }
 
 fn Cluster.resend(edit self, address: NodeId) {
+  claim @has_same_copies(old self)
+
   // A node that's down resends as soon as it restarts.
   if @is_down(address) {
     @schedule(@machines[address].down_until, :resend_timer(address))
@@ -210,13 +300,16 @@ fn Cluster.resend(edit self, address: NodeId) {
 
   var wire = List<Packet>()
   @machines[address].has_timer = false
+  proof no_channel_changes(old @machines, @machines)
   @machines[address].transport.resend(edit wire)
   @transmit(address, wire)
 }
 
 // Exposes a machine's packets to the network's faults, and sets its timer if it needs one.
 fn Cluster.transmit(edit self, from: NodeId, take wire: List<Packet>) {
-  proved require every packet in wire { was_sent(packet, @machines) }
+  proved require @has_sent(wire)
+
+  claim @has_same_copies(old self)
 
   for packet in take wire {
     @totals.packets += 1
@@ -235,6 +328,7 @@ fn Cluster.transmit(edit self, from: NodeId, take wire: List<Packet>) {
 
   if @machines[from].transport.has_unconfirmed() and not @machines[from].has_timer {
     @machines[from].has_timer = true
+    proof no_channel_changes(old @machines, @machines)
     @schedule(@now + @longest_round_trip() + 1, :resend_timer(from))
   }
 }

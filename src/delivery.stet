@@ -71,3 +71,9 @@ pub proof fn hands_over_what_was_sent(sender: Transport, receiver: Transport) {
     receiver.known(sender.address, number) == received[number]
   }
 }
+
+// The messages for `receiver` that it hasn't handed over yet.
+pub spec fn Transport.pending_for(self, receiver: Transport) -> [Message] {
+  sent = @sent_to(receiver.address)
+  sent[min(receiver.received_from(@address).size, sent.size)..]
+}

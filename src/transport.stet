@@ -131,11 +131,7 @@ pub fn Transport.lose_memory(edit self) {
 
 // The saved messages that `receiver` hasn't acted on yet. Only an observer of both ends can tell.
 pub fn Transport.undelivered(self, receiver: Transport) -> List<Message> {
-  claim if is_in_step(self, receiver) {
-    spec sent = @sent_to(receiver.address)
-    spec count = receiver.received_from(@address).size
-    count <= sent.size and result == sent[count..]
-  }
+  claim if is_in_step(self, receiver) { result == @pending_for(receiver) }
 
   peer = @peers.get(receiver.address) else return []
   delivered = receiver.peers.get(@address)?.inbox.delivered else 0
