@@ -92,7 +92,7 @@ pub fn Cluster.new(specs: [NodeSpec], faults: Faults, seed: Int) -> Cluster {
 
 // Plays the actions and lets the work settle. It calls `watch` after each thing that happens.
 pub fn Cluster.run<E>(edit self, actions: [Action], watch: fn(Cluster) fails E) {
-  // No record is lost or repeated. Each step below has the same claim, so it holds at every moment.
+  // No record is lost or repeated. Each step below claims so too, so it holds at every moment.
   claim if succeeds {
     every id: RecordId {
       @copies(id) == (old self).copies(id) + times_added(actions, id)

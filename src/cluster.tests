@@ -95,6 +95,35 @@ test "the network really does lose, repeat and reorder packets, but only if it's
   expect calm.census() == rough.census()
 }
 
+fn lone_node(faults: Faults, seed: Int) -> Cluster {
+  Cluster([NodeSpec { name: "a", capacity: 1 }], faults, seed)
+}
+
+test "a packet that's counted as lost never arrives, and a repeated one arrives twice" (
+  seed: Int,
+  loss: LossPercent,
+  repeats: Percent,
+) {
+  var cluster = lone_node(Faults { loss, repeats }, seed)
+  for group in 0..10 { cluster.submit(0, :release(group)) }
+  arrivals = cluster.agenda.unordered().count(next => next.happening is :arrival(_))
+  expect cluster.totals.packets == 10
+  expect arrivals == 10 - cluster.totals.lost + cluster.totals.repeated
+}
+
+test "a random crash comes after the step is saved, and may stop its packets from leaving" {
+  var confirmations = Set<Int>()
+  for seed in 0..20 {
+    var cluster = lone_node(Faults { crashes: 100 }, seed)
+    cluster.submit(0, :admit(Record { id: "p", identifiers: [] }, Round.starting_at(0, 1)))
+    cluster.advance(until: 1, _ => {})
+    expect cluster.is_down(0) and cluster.totals.crashes == 1 and cluster.census() == ["p"]
+    confirmations.add(cluster.totals.packets - 1)
+  }
+
+  expect confirmations.keys().sorted() == [0, 1]
+}
+
 test "a merger finishes, whenever either node crashes" {
   plan = scenario.parse("""
     node a 9

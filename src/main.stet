@@ -26,6 +26,8 @@ data Run {
 type Failure = bad_input(Text) | bug(audit.Fault)
 
 fn run(file: cli.FileOrDash, options: Run) {
+  claim if succeeds { audit.find_fault returned none }
+
   bytes = io.reader_or_stdin(file.path()).read_all() catch e { fail Failure.bad_input("{e}") }
   text = bytes.utf8() else fail Failure.bad_input("the scenario isn't UTF-8")
   plan = scenario.parse(text) catch e { fail Failure.bad_input(e.message) }

@@ -34,6 +34,22 @@ test "a seed fixes the run" with scenarios {
   })
 }
 
+test "each fault happens just when its option asks for it" with scenarios {
+  fault = each("none", "loss", "repeats", "delay", "crashes")
+  options = ["loss", "repeats", "delay", "crashes"].map(name => {
+    "--{name} {if name == fault { 50 } else { Int(name == "delay") }}"
+  })
+
+  with_tool(() => {
+    report =
+      run_command("run - {options.join(" ")}", input: library.replace("\ncrash", "\n#")).stdout
+    expect report.contains(", 0 lost") == (fault != "loss")
+    expect report.contains(", 0 repeated") == (fault != "repeats")
+    expect report.contains(", 0 out of order") == (fault != "delay")
+    expect report.contains("Crashes: 0\n") == (fault != "crashes")
+  })
+}
+
 test "says which node is over capacity, and counts each trip of a record" with scenarios {
   input = "node a 2\nnode b 3\nadd p a x\nadd q b x\nsettle\nadd r b x\nsettle\nadd s a x"
   with_tool(() => {

@@ -20,3 +20,12 @@ test "messages arrive once and in order, despite loss, repeats, reordering and c
 
   expect received == sent
 }
+
+test "a confirmation lets the next messages leave, without waiting for a resend" {
+  var sender = Transport(0), wire = List<Packet>()
+  for n in 0..window + 3 { sender.send(1, :release(n), edit wire) }
+  wire.clear()
+  _ = sender.receive(Packet { from: 1, to: 0, body: :confirmation(2) }, edit wire)
+  expect wire.map(packet => packet.body)
+    == [:numbered(window, :release(window)), :numbered(window + 1, :release(window + 1))]
+}
