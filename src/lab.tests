@@ -1,6 +1,6 @@
 // A few nodes whose messages are delivered by hand, in whatever order a test chooses.
 import random
-import ./messages { Message }
+import ./messages { Found, Message }
 import ./model
 import ./node { Node }
 import ./placement { NodeId, Round }
@@ -67,7 +67,7 @@ fn Lab.deliver(edit self, at: Int) {
   step = @nodes[letter.to].receive(letter.message)
   for sent in step.sends {
     match sent.message {
-      :found(found) => @answers.push(found.editions.join("+"))
+      :found(found) => @take_answer(found, letter.to)
       else => @mail.push(Letter { from: letter.to, to: sent.to, message: sent.message })
     }
   }
@@ -75,6 +75,14 @@ fn Lab.deliver(edit self, at: Int) {
   @expect_each_record_once()
   for sent in copy @mail[sent_from..] { @expect_fair(sent) }
   @expect_within_capacity(letter)
+  expect_connected_groups(@nodes[letter.to])
+}
+
+fn Lab.take_answer(edit self, found: Found, from: NodeId) {
+  answer = found.editions.join("+")
+  expect found.home == from and found.editions.has(found.record)
+  expect groups_on(@nodes[from]).has(answer)
+  @answers.push(answer)
 }
 
 // The letters that could arrive next, which are the oldest between each pair of nodes.
@@ -138,6 +146,14 @@ fn Lab.shelved(self) -> List<Record> {
 fn Lab.expect_each_record_once(self) {
   found = @shelved().map(record => record.id) + @mail.flat_map(letter => letter.message.cargo())
   expect found.sorted() == @catalog.keys().sorted()
+}
+
+// Even before work settles, no group lists records together that their identifiers don't connect.
+fn expect_connected_groups(node: Node) {
+  for group in node.shelf.groups() {
+    members = node.shelf.records_in(group).map(record => (record.id, record.identifiers))
+    expect model.is_one_group(members)
+  }
 }
 
 // The records that a node holds or has sent for, counted from the mail and not from its own books.

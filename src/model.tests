@@ -4,16 +4,27 @@
 pub fn expected_groups(catalog: [(Text, List<Text>)]) -> List<Text> {
   var groups = List<Text>()
   for start in catalog {
-    var reached: List<(Text, List<Text>)> = [start]
-    while catalog.first_where(each => not reached.has(each) and touches(each.1, reached))
-        is some(next) {
-      reached.push(next)
-    }
-
-    groups.push_unique(reached.map(each => each.0).sorted().join("+"))
+    groups.push_unique(reached_from(start, catalog).map(each => each.0).sorted().join("+"))
   }
 
   groups.sorted()
+}
+
+pub fn is_one_group(catalog: [(Text, List<Text>)]) -> Bool {
+  catalog.first() is some(start) and reached_from(start, catalog).size == catalog.size
+}
+
+fn reached_from(
+  start: (Text, List<Text>),
+  catalog: [(Text, List<Text>)],
+) -> List<(Text, List<Text>)> {
+  var reached: List<(Text, List<Text>)> = [start]
+  while catalog.first_where(each => not reached.has(each) and touches(each.1, reached))
+      is some(next) {
+    reached.push(next)
+  }
+
+  reached
 }
 
 fn touches(identifiers: [Text], reached: [(Text, List<Text>)]) -> Bool {

@@ -65,6 +65,17 @@ test "a node's own linked records count as one group straight away" {
   expect lab.every_outcome() == [" | a+b+c+d | "]
 }
 
+test "so do a new record and one that came in a parcel" {
+  var lab = Lab([9, 9, 9])
+  identifier = each("y", "z", "w")  // so that the registrar varies
+  lab.add(0, "a x, b x")
+  lab.add(1, "c x {identifier}")
+  lab.settle()
+  lab.add(0, "d {identifier}")
+  lab.deliver_oldest(1)
+  expect lab.layout() == "a+b+c+d |  | "
+}
+
 test "one new record can connect groups on three nodes" {
   var lab = two_groups([9, 9, 9])
   lab.add(2, "f z, g y x z")
@@ -125,6 +136,56 @@ test "only as many groups leave as the node needs to shed" {
   lab.correct("a")
   lab.settle()
   expect lab.layout() == "a c d | b"
+}
+
+// All seven records end up on node 0, and then a's correction splits them into three groups.
+fn layout_after_shedding(capacity: Size, last: Str) -> Text {
+  var lab = Lab([capacity, capacity])
+  for line in ["a x y z", "b x", "c x", "d y", "e y", "f z", last] {
+    lab.add(0, line)
+    lab.settle()
+  }
+
+  lab.correct("a x")
+  lab.settle()
+  lab.layout()
+}
+
+test "the smallest groups are shed first, and each counts for all its records" {
+  expect layout_after_shedding(6, "g x") == "a+b+c+g d+e | f"
+  expect layout_after_shedding(5, "g z") == "a+b+c f+g | d+e"
+}
+
+// Node 0 of two, with these records, which all have the identifier x.
+fn node_holding(ids: [RecordId], capacity: Size) -> Node {
+  var node = Node(0, 2, capacity)
+  for id in ids {
+    _ = node.receive(:admit(Record { id, identifiers: ["x"] }, Round.starting_at(0, 2)))
+  }
+
+  node
+}
+
+test "records that are on their way count toward what a node has to shed" {
+  var node = node_holding(["a", "b"], 2)
+  incoming = each(0, 1)
+  node.awaited[9] = incoming
+  node.reserved = incoming
+  step = node.receive(:about("b", :correct(Record { id: "b", identifiers: [], version: 2 })))
+  expect step.sends.count(sent => sent.message is :find_home(_, _)) == incoming
+}
+
+test "postponed requests are taken up in the order that they came" {
+  var node = node_holding(["a"], 9), sends = List<Envelope>()
+  for record in ["p", "q", "r"] {
+    sends.append(node.receive(:about("a", :link("x", Sighting { record, node: 1 }))).sends)
+  }
+
+  group = node.shelf.groups()[0]
+  for _ in 0..3 { sends.append(node.receive(:release(group)).sends) }
+  expect sends.map(sent => if sent.message is :about(id, :propose(_)) { id } else { "?" })
+    == ["p", "q", "r"]
+  expect node.is_idle()
 }
 
 test "a group that splits off stays if no other node has room" {
@@ -223,6 +284,7 @@ test "random catalogs keep the rules in random orders" (seed: u64) {
       lab.correct("r{rng.below(added)} {identifiers}")
     }
 
+    if rng.chance(0.2) { lab.search("r{rng.below(added)}") }
     lab.deliver_at_random(rng.below(12), edit rng)
     if rng.chance(0.05) { lab.settle() }
   }
