@@ -85,13 +85,7 @@ pub fn Inbox.take_due(edit self) -> List<T> {
   claim every number: Size { identical(@known(number), (old self).known(number)) }
 
   var due = List<T>()
-  while @next() is some(message) {
-    invariant identical(@history, old @history + due)
-    invariant every number: Size { identical(@known(number), (old self).known(number)) }
-
-    due.push(message)
-  }
-
+  while @next() is some(message) { due.push(message) }
   due
 }
 

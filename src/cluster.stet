@@ -191,6 +191,7 @@ fn Cluster.advance<E>(edit self, until: Int?, watch: fn(Cluster) fails E) {
   claim @has_same_copies(old self)
 
   while @pop_due(until) is some(next) {
+    // The count is right at every moment that `watch` sees, and not just at the end.
     invariant @has_same_copies(old self)
 
     @now = next.time

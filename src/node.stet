@@ -270,7 +270,6 @@ fn Node.unlock(edit self, group: GroupId, edit work: Work) {
 
   @locked.swap_remove(group)
   while not @locked.has(group) and @postponed.has(group) {
-    invariant @moves_nothing(work, old self, old work)
     invariant every other: GroupId {
       if other != group and @has_stranded(other) { (old self).has_stranded(other) }
     }

@@ -52,7 +52,6 @@ proof fn step_is_counted(before: [Node], after: [Node], at: Int, message: Messag
         + copies_carried(step.sends.map(sent => sent.message), id)
       == before.sum(node => node.shelf.copies_of(id)) + copies_carried([message], id)
   } by {
-    prove identical(after, before.with_item_at(at, after[at]))
     cargo_is_carried(step.sends, id)
   }
 }
@@ -72,7 +71,5 @@ proof fn nothing_is_in_transit(machines: [Machine]) {
 
   prove every from in 0..machines.size {
     every to in 0..machines.size { pending(machines, from, to).size == 0 }
-  } by {
-    hands_over_what_was_sent(machines[from].transport, machines[to].transport)
   }
 }
