@@ -35,7 +35,7 @@ fn is_correct(groups: [List<Record>], actions: [Action]) -> Bool {
 }
 
 fn lists_latest_once(groups: [List<Record>], actions: [Action]) -> Bool {
-  var unlisted = Map<RecordId, Record>()
+  var unlisted = Map<Str, read Record>()
   for action in actions {
     if action is :add(record, _) | :correct(record, _) { unlisted[record.id] = record }
   }
