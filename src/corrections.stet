@@ -3,7 +3,7 @@ part of node
 
 fn Node.correct(edit self, record: Record, group: GroupId, edit work: Work) {
   claim @moves_nothing(work, old self, old work)
-  claim @shelf.record(record.id) is some(held) and held.version >= record.version
+  claim @has_applied(old self, record)
 
   // If it withdraws an identifier, the group falls into the sets that the rest still connect.
   spec revised =
@@ -24,6 +24,13 @@ fn Node.correct(edit self, record: Record, group: GroupId, edit work: Work) {
     prove @shelf.listed_in(group) == revised
     @split(group, edit work)
   }
+}
+
+// The node now holds whichever version is later: the correction, or the one that it had.
+spec fn Node.has_applied(self, before: Node, correction: Record) -> Bool {
+  before.shelf.record(correction.id) is some(held)
+    and @shelf.record(correction.id)
+      == if correction.version > held.version { correction } else { held }
 }
 
 spec fn withdraws_from(correction: Record, held: Record) -> Bool {

@@ -206,7 +206,7 @@ fn Node.route(edit self, id: RecordId, request: Request, edit work: Work) {
       none => @forwarding.get(id) is some(to)
         and work.has_sent(old work, @id, [Envelope { to, message: :about(id, request) }])
       some(group) if (old @locked).has(group) => @has_postponed(old self, group, id, request)
-      some(_) => @shelf.record(record.id) is some(held) and held.version >= record.version
+      some(_) => @has_applied(old self, record)
     }
   }
 
