@@ -14,3 +14,13 @@ awk 'BEGIN {
 }' > crowd.txt
 "$PROGRAM" run crowd.txt > report.txt
 test "$(grep -cE '^n[0-9] +20000  r0 ' report.txt)" = 1
+
+# A long line of mergers on one node, all held up behind one whose other node is down.
+awk 'BEGIN {
+  print "node a 200000\nnode b 1"
+  for (r = 0; r < 150000; r++) print "add r" r, "a"
+  print "add near a x\nadd far b\nsettle\ncorrect far x\nwait 2\ncrash b 100000"
+  for (r = 149999; r >= 0; r--) print "correct r" r, "x"
+}' > line.txt
+"$PROGRAM" run line.txt --loss 0 --delay 1 --crashes 0 > report.txt
+test "$(grep -cE '^a +150002  far near r0 ' report.txt)" = 1
