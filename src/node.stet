@@ -210,6 +210,9 @@ fn Node.route(edit self, id: RecordId, request: Request, edit work: Work) {
     }
   }
 
+  // No request is answered inside another, so the stack doesn't grow with the number that wait.
+  claim Node.route never called
+
   group = @shelf.group_of(id) else {
     @send(@forwarding[id], :about(id, request), edit work)
     return
