@@ -92,8 +92,10 @@ fn Node.begin_merger(edit self, merger: Merger, ours: GroupId, edit work: Work) 
   if merger.larger.node == merger.smaller.node {
     @shelf.merge(merger.smaller.group, into: merger.larger.group)
     work.note(:merged_here(merger.smaller.size, merger.larger.size))
-    @unlock(merger.larger.group, edit work)
-    @unlock(merger.smaller.group, edit work)
+
+    // Unlocking them here would begin the next waiting merger inside this one, and so on.
+    @send(@id, :release(merger.larger.group), edit work)
+    @send(@id, :release(merger.smaller.group), edit work)
   } else {
     round = merger.round(@node_count)
     @send(round.host(), :find_host(merger, round), edit work)
