@@ -148,6 +148,22 @@ test "a node does nothing until the longest of its outages is over" {
   expect cluster.groups().size == 1
 }
 
+// Plays the scenario, but gives up once more than `limit` things have happened.
+fn play_within(limit: Int, plan: Scenario, faults: Faults, seed: Int) {
+  var cluster = Cluster(plan.nodes, faults, seed), happenings = 0
+  cluster.run(plan.actions, _ => {
+    happenings += 1
+    expect happenings <= limit
+  })
+
+  expect audit.find_fault(cluster, plan.actions) is none
+}
+
+test "the longest outage is quick to simulate" {
+  plan = scenario.parse("node a 9\nnode b 9\ncrash a 4294967295\nadd p a x\nadd q b x")
+  play_within(100, plan, Faults {}, 1)
+}
+
 test "a crash loses the messages that had come early" {
   var cluster = Cluster([NodeSpec { name: "a", capacity: 1 }], Faults {}, 1), wire = List<Packet>()
   packets = List.filled_by(2, n => Packet { from: 1, to: 0, body: :numbered(n, :release(n)) })
