@@ -164,6 +164,25 @@ test "the longest outage is quick to simulate" {
   play_within(100, plan, Faults {}, 1)
 }
 
+test "a run's work doesn't grow with its outages, its pauses or the network's delay" (
+  seed: Int,
+  stretch: u32,
+  max_delay: Delay,
+  crashes: Percent,
+) {
+  var plan = random_scenario(seed), rng = random.new(seed)
+  for edit action in plan.actions {
+    ticks = u32(rng.between(0, stretch))
+    match copy action {
+      :crash(node, _) => action = :crash(node, ticks)
+      :wait(_) => action = :wait(ticks)
+      else => {}
+    }
+  }
+
+  play_within(20_000, plan, Faults { loss: 5, repeats: 5, max_delay, crashes }, seed)
+}
+
 test "a crash loses the messages that had come early" {
   var cluster = Cluster([NodeSpec { name: "a", capacity: 1 }], Faults {}, 1), wire = List<Packet>()
   packets = List.filled_by(2, n => Packet { from: 1, to: 0, body: :numbered(n, :release(n)) })
