@@ -33,4 +33,5 @@
 - A search during a merger finds the record's old group or its new one, never part of either.
 - A record can lose all its identifiers, but it can't be deleted. Names and identifiers are compared
   exactly as they're spelled.
+- Nothing is resent to a node while it's down. Resends begin again as it restarts.
 - The catalogers' desk uses the same faulty network as the nodes, but never crashes.

@@ -36,13 +36,13 @@ pub data Totals {
   crashes: Int = 0,
 }
 
-type Happening = arrival(Packet) | resend_timer(NodeId)
+type Happening = arrival(Packet) | resend_timer(from: NodeId, to: NodeId)
 
 data Scheduled { time: Int, serial: Int, happening: Happening }
 
 fn is_sooner(a: Scheduled, b: Scheduled) -> Bool { (a.time, a.serial) < (b.time, b.serial) }
 
-data Machine { transport: Transport, has_timer: Bool = false, down_until: Int = 0 }
+data Machine { transport: Transport, down_until: Int = 0 }
 
 pub type Cluster {
   pub readonly nodes: List<Node>,
@@ -52,6 +52,7 @@ pub type Cluster {
   pub readonly now: Int = 0,
   agenda: Heap<Scheduled> = Heap(),
   scheduled_count: Int = 0,
+  timers: Set<(NodeId, NodeId)> = Set(),  // the channels that have a resend on the agenda
   newest_arrived: Map<(NodeId, NodeId), Int> = Map(),  // by serial, to notice reordering
   pub readonly totals: Totals = Totals {},
   pub readonly answers: List<Found> = [],         // in the order that they reached the desk
@@ -145,7 +146,7 @@ fn Cluster.submit(edit self, to: NodeId, take message: Message) {
 
   var wire = List<Packet>()
   @post(@desk(), to, message, edit wire)
-  @transmit(@desk(), wire)
+  @transmit(wire)
 }
 
 fn Cluster.post(
@@ -167,6 +168,8 @@ fn Cluster.post(
     prove pending(@machines, from, to) == pending(old @machines, from, to) + [posted]
     one_channel_changes(old @machines, @machines, from, to)
   }
+
+  if @timers.add((from, to)) { @set_timer(from, to) }
 }
 
 // Returns the messages that the packet makes due. The caller has to deliver them.
@@ -197,7 +200,7 @@ fn Cluster.advance<E>(edit self, until: Int?, watch: fn(Cluster) fails E) {
     @now = next.time
     match next.happening {
       :arrival(packet) => @arrive(packet, next.serial)
-      :resend_timer(address) => @resend(address)
+      :resend_timer(from, to) => @resend(from, to)
     }
 
     @show(watch)
@@ -245,7 +248,7 @@ fn Cluster.arrive(edit self, packet: Packet, serial: Int) {
     @crash(packet.to, outage)
   }
 
-  @transmit(packet.to, wire)
+  @transmit(wire)
 }
 
 fn Cluster.crash(edit self, node: NodeId, ticks: Int) {
@@ -290,24 +293,33 @@ fn Cluster.deliver(edit self, to: NodeId, message: Message, edit wire: List<Pack
   }
 }
 
-fn Cluster.resend(edit self, address: NodeId) {
+fn Cluster.set_timer(edit self, from: NodeId, to: NodeId) {
+  @schedule(@now + @longest_round_trip() + 1, :resend_timer(from, to))
+}
+
+fn Cluster.resend(edit self, from: NodeId, to: NodeId) {
   claim @has_same_copies(old self)
 
-  // A node that's down resends as soon as it restarts.
-  if @is_down(address) {
-    @schedule(@machines[address].down_until, :resend_timer(address))
+  if not @machines[from].transport.has_unconfirmed_for(to) {
+    @timers.swap_remove((from, to))
+    return
+  }
+
+  // Nothing can get through while either end is down, so the simulation skips those tries.
+  restart = max(@machines[from].down_until, @machines[to].down_until)
+  if @now < restart {
+    @schedule(restart, :resend_timer(from, to))
     return
   }
 
   var wire = List<Packet>()
-  @machines[address].has_timer = false
-  proof no_channel_changes(old @machines, @machines)
-  @machines[address].transport.resend(edit wire)
-  @transmit(address, wire)
+  @machines[from].transport.resend(to, edit wire)
+  @transmit(wire)
+  @set_timer(from, to)
 }
 
-// Exposes a machine's packets to the network's faults, and sets its timer if it needs one.
-fn Cluster.transmit(edit self, from: NodeId, take wire: List<Packet>) {
+// Exposes packets to the network's faults.
+fn Cluster.transmit(edit self, take wire: List<Packet>) {
   proved require @has_sent(wire)
 
   claim @has_same_copies(old self)
@@ -325,12 +337,6 @@ fn Cluster.transmit(edit self, from: NodeId, take wire: List<Packet>) {
     }
 
     @carry(packet)
-  }
-
-  if @machines[from].transport.has_unconfirmed() and not @machines[from].has_timer {
-    @machines[from].has_timer = true
-    proof no_channel_changes(old @machines, @machines)
-    @schedule(@now + @longest_round_trip() + 1, :resend_timer(from))
   }
 }
 

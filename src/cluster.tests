@@ -183,6 +183,13 @@ test "a run's work doesn't grow with its outages, its pauses or the network's de
   play_within(20_000, plan, Faults { loss: 5, repeats: 5, max_delay, crashes }, seed)
 }
 
+test "a node that's down doesn't hold up the resends to others" (seed: Int) {
+  plan = scenario.parse("node a 9\nnode b 9\ncrash a 1000000\nadd p a\nwait 50\nadd q b")
+  var cluster = Cluster(plan.nodes, Faults { loss: 40 }, seed)
+  cluster.run(plan.actions, state => { expect state.now < 1000 or not state.groups().is_empty() })
+  expect cluster.groups().size == 2
+}
+
 test "a crash loses the messages that had come early" {
   var cluster = Cluster([NodeSpec { name: "a", capacity: 1 }], Faults {}, 1), wire = List<Packet>()
   packets = List.filled_by(2, n => Packet { from: 1, to: 0, body: :numbered(n, :release(n)) })

@@ -117,10 +117,12 @@ pub fn Transport.receive(edit self, packet: Packet, edit wire: List<Packet>) -> 
 
 pub fn Transport.has_unconfirmed(self) -> Bool { not @unconfirmed.is_empty() }
 
-pub fn Transport.resend(self, edit wire: List<Packet>) {
+pub fn Transport.has_unconfirmed_for(self, peer: NodeId) -> Bool { @unconfirmed.has(peer) }
+
+pub fn Transport.resend(self, to: NodeId, edit wire: List<Packet>) {
   claim @has_only_transmitted(old wire, wire)
 
-  for to in @unconfirmed { @transmit(to, @peers[to].outbox.confirmed, edit wire) }
+  @transmit(to, @peers[to].outbox.confirmed, edit wire)
 }
 
 pub fn Transport.lose_memory(edit self) {

@@ -10,7 +10,7 @@ test "messages arrive once and in order, despite loss, repeats, reordering and c
   expect wire.size == min(sent.size, window)
 
   while ends[0].has_unconfirmed() or not wire.is_empty() {
-    if wire.is_empty() { ends[0].resend(edit wire) }
+    if wire.is_empty() { ends[0].resend(1, edit wire) }
     packet = wire.swap_remove(rng.below(wire.size))
     if rng.chance(0.2) { continue }
     if rng.chance(0.2) { wire.push(packet) }
