@@ -138,6 +138,17 @@ test "only as many groups leave as the node needs to shed" {
   expect lab.layout() == "a c d | b"
 }
 
+test "in every order: withdrawals that come together shed no more than they would one by one" {
+  var lab = Lab([3, 3])
+  for line in ["a x", "b x", "c x", "d x"] {
+    lab.add(0, line)
+    lab.settle()
+  }
+
+  for line in ["b", "c"] { lab.correct(line) }
+  expect lab.every_outcome() == ["a+d c | b"]
+}
+
 // All seven records end up on node 0, and then a's correction splits them into three groups.
 fn layout_after_shedding(capacity: Size, last: Str) -> Text {
   var lab = Lab([capacity, capacity])
