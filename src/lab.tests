@@ -15,6 +15,7 @@ pub type Lab {
   added_at: Map<RecordId, NodeId> = Map(),
   answers: List<Text> = [],
   refused: Set<(NodeId, Int)> = Set(),  // groups that their first choice of node had no room for
+  offered: Set<(NodeId, Int)> = Set(),  // groups whose node is trying to shed them
   overfilled: Set<NodeId> = Set(),      // nodes that had to take what every node had refused
 }
 
@@ -73,7 +74,7 @@ fn Lab.deliver(edit self, at: Int) {
   }
 
   @expect_each_record_once()
-  for sent in copy @mail[sent_from..] { @expect_fair(sent) }
+  for sent_at in sent_from..@mail.size { @expect_fair(sent_at) }
   @expect_within_capacity(letter)
   expect_connected_groups(@nodes[letter.to])
 }
@@ -165,8 +166,19 @@ fn Lab.commitments(self, node: NodeId) -> Int {
   })
 }
 
+// The records that a node has asked others to take off it, and that haven't left or been refused.
+fn Lab.on_offer(self, node: NodeId, mail: [Letter]) -> Int {
+  mail.sum(letter => match letter.message {
+    :find_home(side, _) if side.node == node => side.size
+    :fetch(group, _) if letter.to == node and @offered.has((node, group)) =>
+      @nodes[node].shelf.size_of(group)
+    else => 0
+  })
+}
+
 // Judges a node's decision about a merger by the groups' true sizes at this moment.
-fn Lab.expect_fair(edit self, sent: Letter) {
+fn Lab.expect_fair(edit self, at: Int) {
+  sent = @mail[at]
   match sent.message {
     :find_host(merger, round) if round.refusals > 0 => {
       sides = [merger.larger, merger.smaller]
@@ -179,10 +191,16 @@ fn Lab.expect_fair(edit self, sent: Letter) {
       }
     }
     :find_home(side, _) if sent.from == side.node => {
-      expect @commitments(sent.from) > @nodes[sent.from].capacity
+      // The node would still be over capacity if all that it offered before were taken.
+      staying = @commitments(side.node) - @on_offer(side.node, @mail[..at])
+      expect staying > @nodes[side.node].capacity
       @refused.add((side.node, side.group))
+      @offered.add((side.node, side.group))
     }
-    :find_home(side, _) if sent.to == side.node => @refused.swap_remove((side.node, side.group))
+    :find_home(side, _) if sent.to == side.node => {
+      @refused.swap_remove((side.node, side.group))
+      @offered.swap_remove((side.node, side.group))
+    }
     :fetch(group, destination) => {
       if not @refused.swap_remove((sent.to, group)) {
         expect @nodes[sent.to].shelf.size_of(group)

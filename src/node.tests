@@ -303,3 +303,24 @@ test "random catalogs keep the rules in random orders" (seed: u64) {
   lab.deliver_at_random(100_000, edit rng)
   lab.settle()
 }
+
+// Random catalogs seldom split a group on a node that's over capacity, so this one starts there.
+test "an overfull node keeps the rules when many links are withdrawn at once" (seed: u64) {
+  var rng = random.new(seed)
+  count = rng.between(4, 12)
+  var lab = Lab(List.filled_by(rng.between(2, 4), _ => rng.between(1, count - 1)))
+  works = List.filled_by(count, _ => "w{rng.below(count)}")
+  for record, work in works {
+    lab.add(0, "r{record} x {work}")
+    lab.settle()
+  }
+
+  for _ in 0..count {
+    record = rng.below(count)
+    lab.correct("r{record} {rng.choice([works[record], "", "x", "y"]) else ""}")
+    lab.deliver_at_random(rng.below(4), edit rng)
+  }
+
+  lab.deliver_at_random(100_000, edit rng)
+  lab.settle()
+}
