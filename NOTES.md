@@ -29,7 +29,8 @@
 - Room that a node has promised to one merger isn't free for another.
 - A full node passes a new record on to the next one with room, and keeps it if there's none. That
   isn't counted as travel, and nor is a parcel that's sent again.
-- When a group splits, its largest part always stays where it is.
+- When a group splits, its largest part always stays where it is. A node that's over capacity offers
+  the other parts one at a time, smallest first, and stops as soon as it's within its capacity.
 - A search during a merger finds the record's old group or its new one, never part of either.
 - A record can lose all its identifiers, but it can't be deleted. Names and identifiers are compared
   exactly as they're spelled.

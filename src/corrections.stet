@@ -56,13 +56,35 @@ fn Node.split(edit self, group: GroupId, edit work: Work) {
 fn Node.offer_excess(edit self, groups: [GroupId], edit work: Work) {
   claim @moves_nothing(work, old self, old work)
 
-  var excess = -@room()
-  for side in groups.map(group => @side(group)).sorted_by(each => each.size) {
-    if excess <= 0 { break }
-    excess -= side.size
-    @locked.add(side.group)
-    @send(@id, :find_home(side, Round.starting_at(@id, @node_count)), edit work)
+  if @room() >= 0 { return }
+
+  was_shedding = not @shedding.is_empty()
+  for group in groups.sorted_by(each => @shelf.size_of(each)) {
+    @locked.add(group)
+    @shedding.push_back(group)
   }
+
+  if not was_shedding { @offer_next(edit work) }
+}
+
+// Groups are offered one at a time, since how each offer ends decides whether another is needed.
+fn Node.offer_next(edit self, edit work: Work) {
+  claim @moves_nothing(work, old self, old work)
+
+  if @room() < 0 and @shedding.first() is some(group) {
+    @send(@id, :find_home(@side(group), Round.starting_at(@id, @node_count)), edit work)
+  } else {
+    while @shedding.pop_front() is some(group) { @send(@id, :release(group), edit work) }
+  }
+}
+
+// If this group was on offer, it has now left or been refused by every node.
+fn Node.end_offer(edit self, group: GroupId, edit work: Work) {
+  claim @moves_nothing(work, old self, old work)
+
+  if @shedding.first() != group { return }
+  @shedding.pop_front()
+  @offer_next(edit work)
 }
 
 fn Node.consider_adopting(edit self, side: Side, round: Round, edit work: Work) {

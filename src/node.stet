@@ -34,6 +34,9 @@ pub type Node {
   // How many records are on their way to each group here, and in all.
   awaited: Map<GroupId, Size> = Map(),
   reserved: Size = 0,
+
+  // Groups that split off while the node was over capacity. All are locked; the first is on offer.
+  shedding: Deque<GroupId> = Deque(),
 }
   claim @reserved == @awaited.values().sum()
 
@@ -271,6 +274,7 @@ fn Node.unlock(edit self, group: GroupId, edit work: Work) {
   claim @moves_nothing(work, old self, old work)
   claim not @has_stranded(group)
 
+  @end_offer(group, edit work)
   @locked.swap_remove(group)
   while not @locked.has(group) and @postponed.has(group) {
     invariant every other: GroupId {

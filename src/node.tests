@@ -149,6 +149,17 @@ test "in every order: withdrawals that come together shed no more than they woul
   expect lab.every_outcome() == ["a+d c | b"]
 }
 
+test "in every order: if no node has room for one group, a later one is shed in its place" {
+  var lab = Lab([5, 1])
+  for line in ["a x", "b x", "c x", "d x", "e x y", "f y"] {
+    lab.add(0, line)
+    lab.settle()
+  }
+
+  for line in ["e y", "d"] { lab.correct(line) }
+  expect lab.every_outcome() == ["a+b+c e+f | d"]
+}
+
 // All seven records end up on node 0, and then a's correction splits them into three groups.
 fn layout_after_shedding(capacity: Size, last: Str) -> Text {
   var lab = Lab([capacity, capacity])
