@@ -4,13 +4,7 @@ part of node
 fn Node.correct(edit self, record: Record, group: GroupId, edit work: Work) {
   claim @moves_nothing(work, old self, old work)
   claim @has_applied(old self, record)
-
-  // If it withdraws an identifier, the group falls into the sets that the rest still connect.
-  spec revised =
-    (old @shelf).listed_in(group).map(each => if each.id == record.id { record } else { each })
-  claim if (old @shelf).record(record.id) is some(held) and withdraws_from(record, held) {
-    @shelf.groups_by_links(revised)
-  }
+  claim @has_regrouped(old self, record, group)
 
   // A correction that had to chase the record may have been overtaken by a later one.
   previous = @shelf.revise(record) else return
@@ -21,7 +15,7 @@ fn Node.correct(edit self, record: Record, group: GroupId, edit work: Work) {
   @seek_links(record, record.identifiers_not_in(previous), edit work)
 
   if not withdrawn.is_empty() {
-    prove @shelf.listed_in(group) == revised
+    prove @shelf.listed_in(group) == revised((old @shelf).listed_in(group), record)
     @split(group, edit work)
   }
 }
@@ -31,6 +25,20 @@ spec fn Node.has_applied(self, before: Node, correction: Record) -> Bool {
   before.shelf.record(correction.id) is some(held)
     and @shelf.record(correction.id)
       == if correction.version > held.version { correction } else { held }
+}
+
+// If the correction withdrew an identifier, the group has fallen into the sets that the rest still
+// connect.
+spec fn Node.has_regrouped(self, before: Node, correction: Record, group: GroupId) -> Bool {
+  if before.shelf.record(correction.id) is some(held) and withdraws_from(correction, held) {
+    @shelf.groups_by_links(revised(before.shelf.listed_in(group), correction))
+  } else {
+    true
+  }
+}
+
+spec fn revised(records: [Record], correction: Record) -> [Record] {
+  records.map(each => if each.id == correction.id { correction } else { each })
 }
 
 spec fn withdraws_from(correction: Record, held: Record) -> Bool {

@@ -86,6 +86,11 @@ fn Node.begin_merger(edit self, merger: Merger, ours: GroupId, edit work: Work) 
   claim @moves_nothing(work, old self, old work)
   claim if merger.larger.node != merger.smaller.node {
     @locked.has(ours) and @has_sought_host(work, old work, merger)
+  } else {
+    every id: RecordId {
+      spec was = (old @shelf).group_of(id)
+      @shelf.group_of(id) == if was == merger.smaller.group { merger.larger.group } else { was }
+    }
   }
 
   @locked.add(ours)

@@ -6,7 +6,7 @@ import ./events { Event }
 import ./messages { Destination, Envelope, Found, Message, Proposal, Request, Sighting }
 import ./placement { Merger, NodeId, Round, Side }
 import ./records { Identifier, Record, RecordId, copies_of, successors_of }
-import ./registry { Holders, Notice, registrar_of }
+import ./registry { Holders, Introduction, Notice, registrar_of }
 import ./shelf { GroupId, Shelf }
 
 part conservation, corrections, mergers
@@ -192,12 +192,33 @@ fn Node.announce(self, record: Record, identifiers: [Identifier], is_held: Bool,
 fn Node.register(edit self, notice: Notice, home: NodeId, edit work: Work) {
   claim @moves_nothing(work, old self, old work)
 
+  // Every introduction is sent, to a node where the later of its records has been.
+  spec pairs = (old self).introductions_for(notice)
+  claim work.has_sent(old work, @id, pairs.map(pair => @link_for(notice.identifier, pair)))
+
   @sightings[notice.record] = home
   introductions = @holders.get_or_insert(notice.identifier, Holders()).update(notice)
-  for (earlier, later) in introductions {
+  for at, (earlier, later) in introductions {
+    invariant work.has_sent(
+      old work,
+      @id,
+      introductions[..at].map(pair => @link_for(notice.identifier, pair)),
+    )
+
     other = Sighting { record: earlier, node: @sightings[earlier] }
     @send(@sightings[later], :about(later, :link(notice.identifier, other)), edit work)
   }
+}
+
+spec fn Node.introductions_for(self, notice: Notice) -> [Introduction] {
+  var holders = @holders.get(notice.identifier) else Holders()
+  holders.update(notice)
+}
+
+spec fn Node.link_for(self, identifier: Identifier, pair: Introduction) -> Envelope {
+  (earlier, later) = pair
+  other = Sighting { record: earlier, node: @sightings.get(earlier) else @id }
+  Envelope { to: @sightings.get(later) else @id, message: :about(later, :link(identifier, other)) }
 }
 
 fn Node.route(edit self, id: RecordId, request: Request, edit work: Work) {
@@ -209,7 +230,7 @@ fn Node.route(edit self, id: RecordId, request: Request, edit work: Work) {
       none => @forwarding.get(id) is some(to)
         and work.has_sent(old work, @id, [Envelope { to, message: :about(id, request) }])
       some(group) if (old @locked).has(group) => @has_postponed(old self, group, id, request)
-      some(_) => @has_applied(old self, record)
+      some(group) => @has_applied(old self, record) and @has_regrouped(old self, record, group)
     }
   }
 

@@ -27,7 +27,8 @@ pub type Holders {
 pub fn Holders.new() -> Holders { Holders { row: Set(), versions: Map() } }
 
 pub fn Holders.update(edit self, notice: Notice) -> List<Introduction> {
-  claim if (old self).is_outdated(notice) {
+  spec is_news = not ((old @versions).get(notice.record) is some(known) and known >= notice.version)
+  claim if not is_news {
     identical(self, old self)
   } else {
     @row.has(notice.record) == notice.is_held and @versions.get(notice.record) == notice.version
@@ -38,7 +39,7 @@ pub fn Holders.update(edit self, notice: Notice) -> List<Introduction> {
   }
 
   // Neighbors are introduced, unless they were neighbors already and neither has changed.
-  claim (old self).is_outdated(notice) or every at in 1..@row.size {
+  claim not is_news or every at in 1..@row.size {
     result.has(pair_at(@row, at))
       or (at < (old @row).size
         and pair_at(@row, at) == pair_at(old @row, at)
