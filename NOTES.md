@@ -11,6 +11,11 @@
   They stay where they are, unless their node is over capacity and another has room.
 - **What does a crash destroy?** Here a node loses its memory and whatever it hadn't sent yet. It
   keeps its disk, which it writes a whole step at a time, and it always comes back.
+- **How large can a group be?** Here groups are taken to have a few thousand records at most. Each
+  withdrawal regroups its whole group, so clearing a placeholder ISBN from 20,000 records takes 30
+  seconds, and twice as many take four times as long. A node could search only near the withdrawn
+  link instead. That needs an index of its identifiers, and the proof of a split would have to
+  assume that the group was connected beforehand, which is only tested.
 
 ## Rules that must always hold
 1. Once work settles, two records are in one group exactly when a chain of current identifiers
