@@ -1,43 +1,47 @@
 # Notes
 
 ## Open questions about the spec
-- **What if the larger group's node lacks room?** The spec only says that the smaller group needn't
-  move then. Here the larger moves to the smaller's node. If that lacks room too, both move to a
-  third node.
-- **What if no node has room?** The spec makes no exception to "each on one node", so capacity gives
-  way. The smaller group moves, and the report says that its new node is over capacity. Unrelated
-  groups are never moved to make room.
-- **Does "separate them again" mean onto different machines?** Here it means into different groups.
-  They stay where they are, unless their node is over capacity and another has room.
-- **What does a crash destroy?** Here a node loses its memory and whatever it hadn't sent yet. It
-  keeps its disk, which it writes a whole step at a time, and it always comes back.
-- **How large can a group be?** Here groups are taken to have a few thousand records at most. Each
-  withdrawal regroups its whole group, so clearing a placeholder ISBN from 20,000 records takes 30
-  seconds, and twice as many take four times as long. A node could search only near the withdrawn
-  link instead. That needs an index of its identifiers, and the proof of a split would have to
-  assume that the group was connected beforehand, which is only tested.
+None.
 
 ## Rules that must always hold
 1. Once work settles, two records are in one group exactly when a chain of current identifiers
    connects them, and each group is on one node.
 2. In a merger, the smaller group moves, unless the larger one's node lacks room.
 3. No record is ever lost or listed twice. At every moment it's on one node, or in one saved message
-   that's on its way to one.
-4. A cataloger's latest correction wins, in whatever order the corrections arrive.
-5. A node goes over its capacity only for records that every node has refused.
-6. Work settles. Overlapping mergers never wait for each other forever.
+   that's on its way to one. Making room and draining never divide a group.
+4. A cataloger's latest correction wins, in whatever order the corrections arrive. So does a node's
+   last `resize`.
+5. Apart from a `resize`, a node goes over its capacity only for records that every node has
+   refused.
+6. Work settles. Overlapping mergers never wait for each other forever, and groups don't keep
+   moving.
+7. Once work settles, no node that's over capacity holds a group that another node has room for.
+8. Once work settles, a drained node holds no records.
 
 ## Other rules
+- If the larger group's node lacks room for a merger, the larger moves to the smaller's node. If
+  that lacks room too, both move to a third node. If no node has room, the larger's node is the last
+  resort, and goes over capacity.
 - Of two groups of one size, the one on the node that was declared first stays.
 - Groups merge two at a time, by their sizes at that moment. So homes and travel can vary with the
   seed, but the final groups can't.
-- Room that a node has promised to one merger isn't free for another.
-- A full node passes a new record on to the next one with room, and keeps it if there's none. That
-  isn't counted as travel, and nor is a parcel that's sent again.
-- When a group splits, its largest part always stays where it is. A node that's over capacity offers
-  the other parts one at a time, smallest first, and stops as soon as it's within its capacity.
+- Room that a node has promised to one merger or move isn't free for another.
+- A full node passes a new record on to the next one with room, and is the last resort if there's
+  none. That isn't counted as travel, and nor is a parcel that's sent again.
+- The parts of a split group stay where they are, unless their node has to make room or is drained.
+- Only the records that have arrived make a node hand groups over, not those on their way to it.
+- A node hands over one group at a time. If the next is in a merger, the node waits for that to end.
+  It also waits for a node that's down to answer, and doesn't skip it.
+- A group stays if, by the time that a home is found, its node fits or it's no longer the next to go.
+- When several nodes want the same room, the first whose request arrives gets it.
+- A node is in service until its `drain` reaches it. A group that it accepted before then still
+  comes, and is handed on.
 - A search during a merger finds the record's old group or its new one, never part of either.
 - A record can lose all its identifiers, but it can't be deleted. Names and identifiers are compared
   exactly as they're spelled.
+- Groups are taken to have a few thousand records at most. Larger ones work, but withdrawals from
+  them are slow.
+- A node that crashes loses its memory and whatever it hadn't sent yet. It keeps its disk, which it
+  writes a whole step at a time, and it always comes back.
 - Nothing is resent to a node while it's down. Resends begin again as it restarts.
 - The catalogers' desk uses the same faulty network as the nodes, but never crashes.
