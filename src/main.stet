@@ -21,6 +21,7 @@ data Run {
   delay: Delay = 10,      // the most ticks that a packet takes; 1 keeps packets in order
   crashes: Percent = 2,   // the percentage of a node's steps that end in a crash
   trace: Bool,            // print what the nodes do as they do it
+  brief: Bool,            // leave the packets and crashes out of the report
 }
 
 type Failure = bad_input(Text) | bug(audit.Fault)
@@ -44,7 +45,7 @@ fn run(file: cli.FileOrDash, options: Run) {
   cluster.run(plan.actions, state => if options.trace { print_news(state, names) })
   if options.trace { Console.print("") }
 
-  Console.print(report.describe(cluster, names))
+  Console.print(report.describe(cluster, names, is_brief: options.brief))
   if audit.find_fault(cluster, plan.actions) is some(fault) { fail Failure.bug(fault) }
   Console.print("Checked: each record is listed once, and the groups match the identifiers")
 }

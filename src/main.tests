@@ -27,6 +27,16 @@ test "reports the groups, their homes and the travel" with scenarios {
   })
 }
 
+test "a brief report lacks just the lines on packets and crashes" with scenarios {
+  command = "run library.txt {each("", "--trace")}"
+  with_tool(() => {
+    full = run_command(command).stdout
+    kept = full.lines().filter(line => line.cut(':').0 is not "Packets" | "Crashes")
+    expect kept.size == full.lines().size - 2
+    expect run_command("{command} --brief") == CommandResult { stdout: kept.join("\n") + "\n" }
+  })
+}
+
 test "a seed fixes the run" with scenarios {
   with_tool(() => {
     expect run_command("run library.txt --seed 7") == run_command("run - --seed 7", input: library)

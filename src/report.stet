@@ -2,12 +2,12 @@
 import unicode
 import ./cluster { Cluster }
 
-pub fn describe(cluster: Cluster, names: [Text]) -> Text {
+pub fn describe(cluster: Cluster, names: [Text], is_brief: Bool) -> Text {
   sections = [
     searches(cluster, names),
     groups(cluster, names),
     loads(cluster, names),
-    totals(cluster),
+    if is_brief { travel(cluster) } else { travel(cluster) + faults(cluster) },
   ]
   sections.filter(section => not section.is_empty()).join("\n")
 }
@@ -46,10 +46,15 @@ fn loads(cluster: Cluster, names: [Text]) -> Text {
   unicode.format_table(rows, [:left, :right, :right])
 }
 
-fn totals(cluster: Cluster) -> Text {
+fn travel(cluster: Cluster) -> Text {
   counts = cluster.totals
   travelers = counts.trips.size.with_noun("record")
   trips = counts.trips.values().sum().with_noun("trip")
+  "Traveled: {travelers}, making {trips} in {counts.parcels.with_noun("parcel")}\n"
+}
+
+fn faults(cluster: Cluster) -> Text {
+  counts = cluster.totals
   packets = [
     "{counts.packets.with_commas()} sent",
     "{counts.lost.with_commas()} lost",
@@ -58,7 +63,6 @@ fn totals(cluster: Cluster) -> Text {
   ]
 
   """
-    Traveled: {travelers}, making {trips} in {counts.parcels.with_noun("parcel")}
     Packets: {packets.join(", ")}
     Crashes: {counts.crashes.with_commas()}
 
