@@ -1,4 +1,5 @@
 // The records that one node holds, and the groups that it lists them in.
+import ./lineup { Lineup }
 import ./records {
   Record, RecordId, are_connected, are_linked, connected_sets, copies_of, successors_of, divides,
   is_closed, is_connected,
@@ -13,6 +14,7 @@ pub type Shelf {
   entries: Map<RecordId, Entry>,
   members: Map<GroupId, Set<RecordId>>,
   groups_made: Int,
+  lineup: Lineup? = none,  // Most nodes never hand a group over, and don't pay for this.
 }
   // Each record is listed in exactly one group, and nothing else is listed.
   claim every id: RecordId {
@@ -66,6 +68,19 @@ pub fn Shelf.records_in(self, group: GroupId) -> List<Record> {
   @ids_in(group).map(id => @entries[id].record)
 }
 
+// The first call puts the groups in order, and they're kept in order from then on.
+pub fn Shelf.next_to_leave(edit self) -> GroupId? {
+  claim identical(self, Shelf { ..old self, lineup: @lineup })
+
+  if @lineup is none {
+    var lineup = Lineup()
+    for id, entry in @entries { lineup.add(entry.group, id) }
+    @lineup = lineup
+  }
+
+  (try @lineup).smallest()
+}
+
 pub spec fn Shelf.next_group(self) -> Int { @groups_made + 1 }
 
 // The group is listed once it has a record.
@@ -88,10 +103,12 @@ pub fn Shelf.add(edit self, group: GroupId, take record: Record) {
   }
 
   @members.get_or_insert(group, Set()).add(record.id)
+  if edit @lineup is some(lineup) { lineup.add(group, record.id) }
   @entries.put(record.id, Entry { record, group })
 }
 
-pub fn Shelf.remove(edit self, id: RecordId) -> Record {
+// This takes the whole group out of the lineup. If some of it stays, the caller puts that back.
+fn Shelf.remove(edit self, id: RecordId) -> Record {
   require @record(id) is not none
 
   claim @record_count() == (old self).record_count() - 1
@@ -103,6 +120,7 @@ pub fn Shelf.remove(edit self, id: RecordId) -> Record {
   entry = @entries.swap_remove(id) else panic("the record is on the shelf")
   @members[entry.group].swap_remove(id)
   if @members[entry.group].is_empty() { @members.swap_remove(entry.group) }
+  if edit @lineup is some(lineup) { lineup.remove(entry.group) }
   entry.record
 }
 
@@ -207,6 +225,10 @@ pub fn Shelf.split(edit self, group: GroupId) -> List<GroupId> {
   }
 
   prove is_connected(held, parts[0])
+
+  if edit @lineup is some(lineup) and not new_groups.is_empty() {
+    for id in @members[group] { lineup.add(group, id) }
+  }
 
   new_groups
 }

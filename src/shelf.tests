@@ -1,3 +1,5 @@
+import random
+
 // Group 1 has a, b and c, though nothing connects a to the others. Group 2 has d.
 fn sample() -> Shelf {
   var shelf = Shelf()
@@ -32,4 +34,33 @@ test "removing a group hands over all of its records" {
   expect shelf.remove_group(1) == sample().records_in(1)
   expect shelf.listing() == "2: d" and shelf.record_count() == 1
   expect shelf.group_of("a") is none
+}
+
+test "the lineup follows every change, whenever it's first asked for" (seed: u64) {
+  var rng = random.new(seed), shelf = Shelf()
+  for step in 0..40 {
+    record = Record { id: "{rng.below(9)}-{step}", identifiers: ["i{rng.below(3)}"] }
+    match (rng.below(7), rng.choice(shelf.groups()), rng.choice(shelf.groups())) {
+      (0, some(group), _) => _ = shelf.remove_group(group)
+      (1, some(group), _) => _ = shelf.split(group)
+      (2, some(group), some(into)) if group != into => shelf.merge(group, into)
+      (3 | 4, some(group), _) => shelf.add(group, record)
+      else => {
+        group = shelf.new_group()
+        shelf.add(group, record)
+      }
+    }
+
+    if rng.chance(0.8) { continue }
+    as_reported = shelf.groups().sorted_by(group => shelf.ids_in(group).sorted())
+    expect shelf.next_to_leave() == as_reported.min_by(group => shelf.size_of(group))
+
+    var rest = copy shelf
+    for group in as_reported.sorted_by(each => shelf.size_of(each)) {
+      expect rest.next_to_leave() == group
+      _ = rest.remove_group(group)
+    }
+
+    expect rest.next_to_leave() is none
+  }
 }
