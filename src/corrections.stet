@@ -57,66 +57,4 @@ fn Node.split(edit self, group: GroupId, edit work: Work) {
 
   parts = [group] + new_groups
   work.note(:split(parts.map(part => @shelf.size_of(part))))
-  @offer_excess(new_groups, edit work)
-}
-
-// A node that's over capacity offers the groups that have split off to others, smallest first.
-fn Node.offer_excess(edit self, groups: [GroupId], edit work: Work) {
-  claim @moves_nothing(work, old self, old work)
-
-  if @room() >= 0 { return }
-
-  was_shedding = not @shedding.is_empty()
-  for group in groups.sorted_by(each => @shelf.size_of(each)) {
-    @locked.add(group)
-    @shedding.push_back(group)
-  }
-
-  if not was_shedding { @offer_next(edit work) }
-}
-
-// Groups are offered one at a time, since how each offer ends decides whether another is needed.
-fn Node.offer_next(edit self, edit work: Work) {
-  claim @moves_nothing(work, old self, old work)
-
-  if @room() < 0 and @shedding.first() is some(group) {
-    @send(@id, :find_home(@side(group), Round.starting_at(@id, @node_count)), edit work)
-  } else {
-    while @shedding.pop_front() is some(group) { @send(@id, :release(group), edit work) }
-  }
-}
-
-// If this group was on offer, it has now left or been refused by every node.
-fn Node.end_offer(edit self, group: GroupId, edit work: Work) {
-  claim @moves_nothing(work, old self, old work)
-
-  if @shedding.first() != group { return }
-  @shedding.pop_front()
-  @offer_next(edit work)
-}
-
-fn Node.consider_adopting(edit self, side: Side, round: Round, edit work: Work) {
-  claim @moves_nothing(work, old self, old work)
-  claim if not (old self).must_accept(side.size, round) {
-    spec next = round.passed_on()
-    identical(self, old self) and work.has_sent(old work, @id, [
-      Envelope { to: next.host(), message: :find_home(side, next) },
-    ])
-  } else if side.node != @id {
-    @has_fetched(work, old self, old work, [side], (old @shelf).next_group())
-  } else {
-    @load() == (old self).load()
-  }
-
-  match round.answer(@room(), incoming: side.size) {
-    :pass_on(next) => {
-      work.note(:lacked_room(side.size))
-      @send(next.host(), :find_home(side, next), edit work)
-    }
-    :accept if side.node == @id => @unlock(side.group, edit work)
-    :accept => {
-      into = @shelf.new_group()
-      @fetch([side], into, edit work)
-    }
-  }
 }

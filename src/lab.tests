@@ -15,7 +15,6 @@ pub type Lab {
   added_at: Map<RecordId, NodeId> = Map(),
   answers: List<Text> = [],
   refused: Set<(NodeId, Int)> = Set(),  // groups that their first choice of node had no room for
-  offered: Set<(NodeId, Int)> = Set(),  // groups whose node is trying to shed them
   overfilled: Set<NodeId> = Set(),      // nodes that had to take what every node had refused
 }
 
@@ -65,12 +64,19 @@ pub fn Lab.search(edit self, id: RecordId) {
 fn Lab.deliver(edit self, at: Int) {
   letter = @mail.remove(at)
   sent_from = @mail.size
+  next_to_leave = leaving_order(@nodes[letter.to]).first()
   step = @nodes[letter.to].receive(letter.message)
   for sent in step.sends {
     match sent.message {
       :found(found) => @take_answer(found, letter.to)
       else => @mail.push(Letter { from: letter.to, to: sent.to, message: sent.message })
     }
+  }
+
+  // An invitation is answered with the whole group that's next to leave, or with no group.
+  if letter.message is :invite(side, _) and @mail[sent_from].message is not :decline(_, _) {
+    expect @mail[sent_from].message.cargo().sorted() == next_to_leave
+    expect next_to_leave?.size == side.size
   }
 
   @expect_each_record_once()
@@ -140,6 +146,13 @@ fn groups_on(node: Node) -> List<Text> {
   node.shelf.groups().map(group => node.shelf.ids_in(group).sorted().join("+")).sorted()
 }
 
+// The ids in each group, in the order that they'd leave. It's empty unless the node is overfull.
+fn leaving_order(node: Node) -> List<List<RecordId>> {
+  if node.shelf.record_count() <= node.capacity { return [] }
+  as_reported = node.shelf.groups().map(group => node.shelf.ids_in(group).sorted()).sorted()
+  as_reported.sorted_by(ids => ids.size)
+}
+
 fn Lab.shelved(self) -> List<Record> {
   @nodes.flat_map(node => node.shelf.groups().flat_map(group => node.shelf.records_in(group)))
 }
@@ -161,22 +174,18 @@ fn expect_connected_groups(node: Node) {
 fn Lab.commitments(self, node: NodeId) -> Int {
   @nodes[node].shelf.record_count() + @mail.sum(letter => match letter.message {
     :fetch(group, _) if letter.from == node => @nodes[letter.to].shelf.size_of(group)
+    :invite(side, _) if letter.from == node => side.size
+    :decline(_, size) if letter.to == node => size
     :parcel(_, records) if letter.to == node => records.size
     else => 0
   })
 }
 
-// The records that a node has asked others to take off it, and that haven't left or been refused.
-fn Lab.on_offer(self, node: NodeId, mail: [Letter]) -> Int {
-  mail.sum(letter => match letter.message {
-    :find_home(side, _) if side.node == node => side.size
-    :fetch(group, _) if letter.to == node and @offered.has((node, group)) =>
-      @nodes[node].shelf.size_of(group)
-    else => 0
-  })
+fn is_offer_from(node: NodeId, message: Message) -> Bool {
+  message is :find_home(side, _) | :invite(side, _) and side.node == node
 }
 
-// Judges a node's decision about a merger by the groups' true sizes at this moment.
+// Judges a node's decision about a merger or an offer by the groups' true sizes at this moment.
 fn Lab.expect_fair(edit self, at: Int) {
   sent = @mail[at]
   match sent.message {
@@ -190,16 +199,17 @@ fn Lab.expect_fair(edit self, at: Int) {
         for side in sides { @refused.add((side.node, side.group)) }
       }
     }
-    :find_home(side, _) if sent.from == side.node => {
-      // The node would still be over capacity if all that it offered before were taken.
-      staying = @commitments(side.node) - @on_offer(side.node, @mail[..at])
-      expect staying > @nodes[side.node].capacity
-      @refused.add((side.node, side.group))
-      @offered.add((side.node, side.group))
-    }
-    :find_home(side, _) if sent.to == side.node => {
-      @refused.swap_remove((side.node, side.group))
-      @offered.swap_remove((side.node, side.group))
+    :find_home(side, _) => {
+      // An offer goes around in order, and only passes a node that lacks room.
+      expect sent.to == (sent.from + 1) % @nodes.size
+      expect @commitments(sent.from) + side.size > @nodes[sent.from].capacity
+      if sent.from == side.node {
+        node = @nodes[side.node]
+        expect leaving_order(node).first() == node.shelf.ids_in(side.group).sorted()
+
+        // It has no other offer under way.
+        expect @mail.count(letter => is_offer_from(side.node, letter.message)) == 1
+      }
     }
     :fetch(group, destination) => {
       if not @refused.swap_remove((sent.to, group)) {

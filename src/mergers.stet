@@ -163,10 +163,14 @@ fn Node.fetch(edit self, movers: [Side], into: GroupId, edit work: Work) {
     invariant @moves_nothing(work, old self, old work)
     invariant @has_fetched(work, old self, old work, movers[..at], into)
 
-    @awaited.get_or_insert(into, 0) += side.size
-    @reserved += side.size
+    @reserve(into, side.size)
     @send(side.node, :fetch(side.group, Destination { node: @id, group: into }), edit work)
   }
+}
+
+fn Node.reserve(edit self, into: GroupId, count: Size) {
+  @awaited.get_or_insert(into, 0) += count
+  @reserved += count
 }
 
 spec fn Node.has_fetched(
@@ -215,9 +219,16 @@ fn Node.unpack(edit self, into: GroupId, records: [Record], edit work: Work) {
   }
 
   work.note(:unpacked(records.size, @shelf.size_of(into)))
+  @stop_awaiting(into, records.size, edit work)
+}
 
-  @reserved -= records.size
-  @awaited[into] -= records.size
+// That many of the records that room was set aside for have arrived, or won't be coming.
+fn Node.stop_awaiting(edit self, into: GroupId, count: Size, edit work: Work) {
+  claim @moves_nothing(work, old self, old work)
+  claim @load() == (old self).load() - count
+
+  @reserved -= count
+  @awaited[into] -= count
   prove @reserved == @awaited.values().sum()
   if @awaited[into] == 0 {
     @awaited.swap_remove(into)

@@ -11,7 +11,9 @@ pub type Message =
   | about(RecordId, Request)      // This follows the record from any node where it has been.
   | notify(Notice, home: NodeId)  // for an identifier's registrar
   | find_host(Merger, Round)      // Both groups are locked, and need a node with room.
-  | find_home(Side, Round)        // A locked group has split off on a node that's over capacity.
+  | find_home(Side, Round)        // A node that's over capacity offers a group.
+  | invite(Side, Destination)     // Room has been set aside for the group that was offered.
+  | decline(into: GroupId, Size)  // It isn't coming after all.
   | fetch(GroupId, Destination)   // The host has set room aside for this group.
   | parcel(into: GroupId, List<Record>)
   | release(GroupId)  // The group stays as it is, and can be unlocked.
@@ -43,7 +45,7 @@ pub fn Message.cargo(self) -> List<RecordId> {
     :admit(record, _) => [record.id]
     :parcel(_, records) => records.map(record => record.id)
     :about(_, _) | :notify(_, _) | :find_host(_, _) | :find_home(_, _) => []
-    :fetch(_, _) | :release(_) | :found(_) => []
+    :invite(_, _) | :decline(_, _) | :fetch(_, _) | :release(_) | :found(_) => []
   }
 }
 

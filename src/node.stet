@@ -9,7 +9,7 @@ import ./records { Identifier, Record, RecordId, copies_of, successors_of }
 import ./registry { Holders, Introduction, Notice, registrar_of }
 import ./shelf { GroupId, Shelf }
 
-part conservation, corrections, mergers
+part conservation, corrections, mergers, room
 
 pub type Node {
   id: NodeId,
@@ -35,8 +35,8 @@ pub type Node {
   awaited: Map<GroupId, Size> = Map(),
   reserved: Size = 0,
 
-  // Groups that split off while the node was over capacity. All are locked; the first is on offer.
-  shedding: Deque<GroupId> = Deque(),
+  // What has become of its latest try at handing a group over.
+  offer: Offer = :idle,
 }
   claim @reserved == @awaited.values().sum()
 
@@ -78,6 +78,9 @@ pub fn Node.receive(edit self, take message: Message) -> Step {
     invariant conserves(old @shelf, came, @shelf, work.cargo())
 
     @handle(next, edit work)
+
+    // The node's own mergers come first, since they change which group is next to leave.
+    if work.local.is_empty() { @make_room(edit work) }
   }
 
   work.step
@@ -96,6 +99,8 @@ fn Node.handle(edit self, message: Message, edit work: Work) {
     :notify(notice, home) => @register(notice, home, edit work)
     :find_host(merger, round) => @consider_hosting(merger, round, edit work)
     :find_home(side, round) => @consider_adopting(side, round, edit work)
+    :invite(side, destination) => @answer_invitation(side, destination, edit work)
+    :decline(into, size) => @stop_awaiting(into, size, edit work)
     :fetch(group, destination) => @ship(group, destination, edit work)
     :parcel(into, records) => @unpack(into, records, edit work)
     :release(group) => @unlock(group, edit work)
@@ -295,7 +300,6 @@ fn Node.unlock(edit self, group: GroupId, edit work: Work) {
   claim @moves_nothing(work, old self, old work)
   claim not @has_stranded(group)
 
-  @end_offer(group, edit work)
   @locked.swap_remove(group)
   while not @locked.has(group) and @postponed.has(group) {
     invariant every other: GroupId {
@@ -311,5 +315,9 @@ fn Node.unlock(edit self, group: GroupId, edit work: Work) {
 
 // True if the node isn't in the middle of anything.
 pub fn Node.is_idle(self) -> Bool {
-  @locked.is_empty() and @postponed.is_empty() and @awaited.is_empty() and @reserved == 0
+  @locked.is_empty()
+    and @postponed.is_empty()
+    and @awaited.is_empty()
+    and @reserved == 0
+    and @offer is not :pending
 }

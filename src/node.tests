@@ -135,7 +135,7 @@ test "only as many groups leave as the node needs to shed" {
 
   lab.correct("a")
   lab.settle()
-  expect lab.layout() == "a c d | b"
+  expect lab.layout() == "b c d | a"
 }
 
 test "in every order: withdrawals that come together shed no more than they would one by one" {
@@ -178,6 +178,24 @@ test "the smallest groups are shed first, and each counts for all its records" {
   expect layout_after_shedding(5, "g z") == "a+b+c f+g | d+e"
 }
 
+test "in every order: an unrelated group leaves to make room for a merger" {
+  var lab = Lab([2, 2, 1])
+  lab.add(0, "h1 x, p")
+  lab.add(1, "h2, q")
+  lab.settle()
+  lab.correct("h2 x")
+  expect lab.every_outcome() == ["h1+h2 | p q | "]
+}
+
+test "groups go to the first node with room, counting on from their own and going round" {
+  var lab = Lab([2, 6, 1, 0])
+  lab.add(0, "s y, t y")
+  lab.add(1, "a x, b x, c x, r, q, p")
+  lab.settle()
+  lab.correct("s x y")
+  expect lab.every_outcome() == ["q | a+b+c+s+t r | p | "]
+}
+
 // Node 0 of two, with these records, which all have the identifier x.
 fn node_holding(ids: [RecordId], capacity: Size) -> Node {
   var node = Node(0, 2, capacity)
@@ -188,13 +206,14 @@ fn node_holding(ids: [RecordId], capacity: Size) -> Node {
   node
 }
 
-test "records that are on their way count toward what a node has to shed" {
+test "records that are on their way only make a node hand a group over once they've arrived" {
   var node = node_holding(["a", "b"], 2)
-  incoming = each(0, 1)
-  node.awaited[9] = incoming
-  node.reserved = incoming
-  step = node.receive(:about("b", :correct(Record { id: "b", identifiers: [], version: 2 })))
-  expect step.sends.count(sent => sent.message is :find_home(_, _)) == incoming
+  into = node.shelf.new_group()
+  node.reserve(into, 1)
+  split = node.receive(:about("b", :correct(Record { id: "b", identifiers: [], version: 2 })))
+  expect split.sends.count(sent => sent.message is :find_home(_, _)) == 0
+  arrival = node.receive(:parcel(into, [Record { id: "c", identifiers: [] }]))
+  expect arrival.sends.count(sent => sent.message is :find_home(_, _)) == 1
 }
 
 test "postponed requests are taken up in the order that they came" {
@@ -219,12 +238,13 @@ test "a group that splits off stays if no other node has room" {
   expect lab.layout() == "a b | "
 }
 
-test "a node isn't idle while it has a lock, a postponed request or a reservation" {
+test "a node isn't idle while it has a lock, a postponed request, an offer or a reservation" {
   var node = Node(0, 2, 9)
   expect node.is_idle()
-  match each(0..3) {
+  match each(0..4) {
     0 => node.locked.add(1)
     1 => node.postponed[1] = Deque.of([("a", Request.search(2))])
+    2 => node.offer = :pending
     else => {
       node.awaited[1] = 2
       node.reserved = 2

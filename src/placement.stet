@@ -3,7 +3,7 @@
 // Nodes are numbered from 0.
 pub type NodeId = Size
 
-// One of the two groups in a merger. Each node numbers its own groups.
+// One of the two groups in a merger, or a group that's on offer. Each node numbers its own groups.
 pub data Side { node: NodeId, group: Int, size: Size }
 
 // A locked group may only wait for one that's later in a fixed order, so waits can't form a cycle.

@@ -70,7 +70,7 @@ pub fn Shelf.records_in(self, group: GroupId) -> List<Record> {
 
 // The first call puts the groups in order, and they're kept in order from then on.
 pub fn Shelf.next_to_leave(edit self) -> GroupId? {
-  claim identical(self, Shelf { ..old self, lineup: @lineup })
+  claim identical(self, (old self).with_lineup_of(self))
 
   if @lineup is none {
     var lineup = Lineup()
@@ -79,6 +79,10 @@ pub fn Shelf.next_to_leave(edit self) -> GroupId? {
   }
 
   (try @lineup).smallest()
+}
+
+pub spec fn Shelf.with_lineup_of(self, other: Shelf) -> Shelf {
+  Shelf { ..self, lineup: other.lineup }
 }
 
 pub spec fn Shelf.next_group(self) -> Int { @groups_made + 1 }

@@ -1,0 +1,74 @@
+// How a node that's over capacity hands groups to others, one at a time:
+//
+// 1. It offers the group that's next to leave, and the nodes are asked in turn for room.
+// 2. The first with room sets it aside, and invites the group.
+// 3. The group is shipped if it's still the next to leave. Otherwise its node declines.
+//
+// The group isn't locked meanwhile, so an offer never holds up a merger or a correction.
+part of node
+
+type Offer =
+  | idle
+  | pending
+  | refused(size: Size)  // No node has room for that many records.
+
+// If the next group is in a merger, none leaves yet. The merger may grow it, or take it away.
+fn Node.next_to_leave(edit self) -> Side? {
+  claim identical(self, Node { ..old self, shelf: @shelf })
+  claim identical(@shelf, (old @shelf).with_lineup_of(@shelf))
+
+  if @shelf.record_count() <= @capacity { return none }
+  group = try @shelf.next_to_leave()
+  if @locked.has(group) { none } else { @side(group) }
+}
+
+fn Node.make_room(edit self, edit work: Work) {
+  claim @moves_nothing(work, old self, old work)
+
+  if @offer is :pending { return }
+  side = @next_to_leave() else return
+  if @offer is :refused(size) and side.size >= size { return }
+
+  @offer = :pending
+  @send(@id, :find_home(side, Round.starting_at(@id, @node_count)), edit work)
+}
+
+fn Node.consider_adopting(edit self, side: Side, round: Round, edit work: Work) {
+  claim @moves_nothing(work, old self, old work)
+  claim if not (old self).must_accept(side.size, round) {
+    spec next = round.passed_on()
+    identical(self, old self) and work.has_sent(old work, @id, [
+      Envelope { to: next.host(), message: :find_home(side, next) },
+    ])
+  } else if side.node != @id {
+    spec here = Destination { node: @id, group: (old @shelf).next_group() }
+    @load() == (old self).load() + side.size
+      and work.has_sent(old work, @id, [Envelope { to: side.node, message: :invite(side, here) }])
+  } else {
+    @load() == (old self).load()
+  }
+
+  match round.answer(@room(), incoming: side.size) {
+    :pass_on(next) => {
+      work.note(:lacked_room(side.size))
+      @send(next.host(), :find_home(side, next), edit work)
+    }
+    :accept if side.node == @id => @offer = :refused(side.size)
+    :accept => {
+      into = @shelf.new_group()
+      @reserve(into, side.size)
+      @send(side.node, :invite(side, Destination { node: @id, group: into }), edit work)
+    }
+  }
+}
+
+fn Node.answer_invitation(edit self, side: Side, to: Destination, edit work: Work) {
+  claim conserves(old @shelf, (old work).cargo(), @shelf, work.cargo())
+
+  @offer = :idle
+  if @next_to_leave() == side {
+    @ship(side.group, to, edit work)
+  } else {
+    @send(to.node, :decline(to.group, side.size), edit work)
+  }
+}
