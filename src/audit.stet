@@ -3,6 +3,7 @@
 // This mustn't use the code that the nodes find their groups with, or one mistake would fool both.
 import ./cluster { Cluster }
 import ./messages { Found }
+import ./node { Node }
 import ./records { Identifier, Record, RecordId }
 import ./scenario { Action }
 
@@ -10,12 +11,14 @@ pub table Fault     | message: LogLine {
   unfinished_work   | "some work was left unfinished"
   unanswered_search | "the answers don't match the searches"
   wrong_groups      | "the groups are wrong"
+  unused_room       | "a node is over capacity though another has room for one of its groups"
 }
 
 pub fn find_fault(cluster: Cluster, actions: [Action]) -> Fault? {
   if not cluster.is_idle() { return :unfinished_work }
   if not answers_each_search(cluster.answers, actions) { return :unanswered_search }
   if not is_correct(cluster.groups(), actions) { return :wrong_groups }
+  if leaves_room_unused(cluster.nodes) { return :unused_room }
   none
 }
 
@@ -26,6 +29,14 @@ fn answers_each_search(answers: [Found], actions: [Action]) -> Bool {
   }
 
   answers.map(found => found.record).sorted() == asked.sorted()
+}
+
+fn leaves_room_unused(nodes: [Node]) -> Bool {
+  most_room = nodes.map(node => node.capacity - node.shelf.record_count()).max() else return false
+  nodes.any(node => {
+    node.shelf.record_count() > node.capacity
+      and node.shelf.groups().any(group => node.shelf.size_of(group) <= most_room)
+  })
 }
 
 // True if the groups list the latest version of each record once, and are exactly the sets that

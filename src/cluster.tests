@@ -217,3 +217,19 @@ test "the final check notices a lock, a message, a search or a record that's lef
   expect audit.find_fault(settled, actions + actions[1..]) == :unanswered_search
   expect audit.find_fault(settled, actions[1..]) == :wrong_groups
 }
+
+fn settle(text: Str) -> Cluster {
+  plan = scenario.parse(text)
+  var cluster = Cluster(plan.nodes, Faults {}, 1)
+  cluster.run(plan.actions, _ => {})
+  cluster
+}
+
+test "the final check notices room that a node over capacity should have used" {
+  text = "node a 0\nnode b 0\nnode c 0\nadd p a x\nadd q a x"
+  var cluster = settle(text)
+  room = each(1, 2)
+  cluster.nodes[2] = Node(2, 3, room)
+  fault = audit.find_fault(cluster, scenario.parse(text).actions)
+  expect fault == if room == 2 { :unused_room } else { none }
+}

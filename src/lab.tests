@@ -240,4 +240,10 @@ fn Lab.expect_settled(self) {
   for record in @shelved() { expect record == @catalog[record.id] }
   expected = model.expected_groups(@catalog.values().map(record => (record.id, record.identifiers)))
   expect @nodes.flat_map(groups_on).sorted() == expected
+
+  for node in @nodes {
+    for ids in leaving_order(node) {
+      expect @nodes.all(other => other.shelf.record_count() + ids.size > other.capacity)
+    }
+  }
 }

@@ -69,6 +69,41 @@ test "says which node is over capacity, and counts each trip of a record" with s
   })
 }
 
+// Runs a scenario with `--brief`, and returns the report up to its line about the final check.
+fn brief(input: Str, options: Str = "") -> Text {
+  result = run_command("run - --brief {options}".trim(), input: input)
+  expect result.exit_code == 0
+  checked = "\n\nChecked: each record is listed once, and the groups match the identifiers\n"
+  result.stdout.strip_suffix(checked) else result.stdout
+}
+
+test "an unrelated group moves to make room for a merger" with scenarios {
+  with_tool(() => {
+    expect brief("""
+      node a 2
+      node b 2
+      add h1 a isbn:1
+      add x a
+      add h2 b
+      add y b
+      settle
+      correct h2 isbn:1
+      """)
+      == """
+        Home  Size  Group
+        a        2  h1 h2
+        b        1  x
+        b        1  y
+
+        Node  Records  Capacity
+        a           2         2
+        b           2         2
+
+        Traveled: 2 records, making 2 trips in 2 parcels
+        """
+  })
+}
+
 test "refuses bad input" with scenarios {
   with_tool(() => {
     expect run_command("run -", input: "node a 1\nadd r b")

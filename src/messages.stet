@@ -14,6 +14,7 @@ pub type Message =
   | find_home(Side, Round)        // A node that's over capacity offers a group.
   | invite(Side, Destination)     // Room has been set aside for the group that was offered.
   | decline(into: GroupId, Size)  // It isn't coming after all.
+  | has_room                      // A node that refused the group could take it now.
   | fetch(GroupId, Destination)   // The host has set room aside for this group.
   | parcel(into: GroupId, List<Record>)
   | release(GroupId)  // The group stays as it is, and can be unlocked.
@@ -45,7 +46,8 @@ pub fn Message.cargo(self) -> List<RecordId> {
     :admit(record, _) => [record.id]
     :parcel(_, records) => records.map(record => record.id)
     :about(_, _) | :notify(_, _) | :find_host(_, _) | :find_home(_, _) => []
-    :invite(_, _) | :decline(_, _) | :fetch(_, _) | :release(_) | :found(_) => []
+    :invite(_, _) | :decline(_, _) | :has_room => []
+    :fetch(_, _) | :release(_) | :found(_) => []
   }
 }
 

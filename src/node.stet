@@ -37,6 +37,9 @@ pub type Node {
 
   // What has become of its latest try at handing a group over.
   offer: Offer = :idle,
+
+  // The nodes whose groups it has refused, and how much room each of them needs.
+  wanted: Map<NodeId, Size> = Map(),
 }
   claim @reserved == @awaited.values().sum()
 
@@ -77,7 +80,9 @@ pub fn Node.receive(edit self, take message: Message) -> Step {
   while work.local.pop_front() is some(next) {
     invariant conserves(old @shelf, came, @shelf, work.cargo())
 
+    room = @room()
     @handle(next, edit work)
+    if @room() > room { @announce_room(edit work) }
 
     // The node's own mergers come first, since they change which group is next to leave.
     if work.local.is_empty() { @make_room(edit work) }
@@ -101,6 +106,7 @@ fn Node.handle(edit self, message: Message, edit work: Work) {
     :find_home(side, round) => @consider_adopting(side, round, edit work)
     :invite(side, destination) => @answer_invitation(side, destination, edit work)
     :decline(into, size) => @stop_awaiting(into, size, edit work)
+    :has_room => @forget_refusals()
     :fetch(group, destination) => @ship(group, destination, edit work)
     :parcel(into, records) => @unpack(into, records, edit work)
     :release(group) => @unlock(group, edit work)
@@ -319,5 +325,5 @@ pub fn Node.is_idle(self) -> Bool {
     and @postponed.is_empty()
     and @awaited.is_empty()
     and @reserved == 0
-    and @offer is not :pending
+    and @offer is not :pending(_)
 }

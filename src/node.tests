@@ -196,6 +196,41 @@ test "groups go to the first node with room, counting on from their own and goin
   expect lab.every_outcome() == ["q | a+b+c+s+t r | p | "]
 }
 
+// Node 0 is over capacity once r is added. A merger then frees a place on node 1, but not on 2.
+fn before_room_appears() -> Lab {
+  var lab = Lab([3, 1, 2])
+  lab.add(0, "a x, b x, c x")
+  lab.add(1, "m")
+  lab.add(2, "n y, o y")
+  lab.settle()
+  lab.add(0, "r")
+  lab
+}
+
+test "in every order: a node carries on unasked when room appears later" {
+  var lab = before_room_appears()
+  lab.settle()
+  expect lab.layout() == "a+b+c r | m | n+o"
+  lab.correct("m y")
+  expect lab.every_outcome() == ["a+b+c | r | m+n+o"]
+}
+
+test "in every order: room isn't missed if it appears behind an offer that's going round" {
+  var lab = before_room_appears()
+  lab.deliver_oldest(4)
+  lab.correct("m y")
+  expect lab.every_outcome() == ["a+b+c | r | m+n+o"]
+}
+
+test "a node doesn't ask again for room that has been refused, unless it needs less" {
+  var node = node_holding(["a", "b", "c"], 3)
+  node.capacity = 1
+  node.offer = :refused(each(1, 2))
+  is_less = node.offer == :refused(2)
+  step = node.receive(:about("c", :correct(Record { id: "c", identifiers: [], version: 2 })))
+  expect step.sends.any(sent => sent.message is :find_home(_, _)) == is_less
+}
+
 // Node 0 of two, with these records, which all have the identifier x.
 fn node_holding(ids: [RecordId], capacity: Size) -> Node {
   var node = Node(0, 2, capacity)
@@ -244,7 +279,7 @@ test "a node isn't idle while it has a lock, a postponed request, an offer or a 
   match each(0..4) {
     0 => node.locked.add(1)
     1 => node.postponed[1] = Deque.of([("a", Request.search(2))])
-    2 => node.offer = :pending
+    2 => node.offer = :pending(false)
     else => {
       node.awaited[1] = 2
       node.reserved = 2

@@ -4,13 +4,14 @@
 // 2. The first with room sets it aside, and invites the group.
 // 3. The group is shipped if it's still the next to leave. Otherwise its node declines.
 //
+// A node that refuses says so when it has room after all, and the offer is then made afresh.
 // The group isn't locked meanwhile, so an offer never holds up a merger or a correction.
 part of node
 
 type Offer =
   | idle
-  | pending
-  | refused(size: Size)  // No node has room for that many records.
+  | pending(is_outdated: Bool)  // It's outdated if room has appeared since it set out.
+  | refused(size: Size)         // No node has room for that many records.
 
 // If the next group is in a merger, none leaves yet. The merger may grow it, or take it away.
 fn Node.next_to_leave(edit self) -> Side? {
@@ -25,11 +26,11 @@ fn Node.next_to_leave(edit self) -> Side? {
 fn Node.make_room(edit self, edit work: Work) {
   claim @moves_nothing(work, old self, old work)
 
-  if @offer is :pending { return }
+  if @offer is :pending(_) { return }
   side = @next_to_leave() else return
   if @offer is :refused(size) and side.size >= size { return }
 
-  @offer = :pending
+  @offer = :pending(false)
   @send(@id, :find_home(side, Round.starting_at(@id, @node_count)), edit work)
 }
 
@@ -37,9 +38,11 @@ fn Node.consider_adopting(edit self, side: Side, round: Round, edit work: Work) 
   claim @moves_nothing(work, old self, old work)
   claim if not (old self).must_accept(side.size, round) {
     spec next = round.passed_on()
-    identical(self, old self) and work.has_sent(old work, @id, [
-      Envelope { to: next.host(), message: :find_home(side, next) },
-    ])
+    @wanted.get(side.node) == side.size
+      and identical(self, Node { ..old self, wanted: @wanted })
+      and work.has_sent(old work, @id, [
+        Envelope { to: next.host(), message: :find_home(side, next) },
+      ])
   } else if side.node != @id {
     spec here = Destination { node: @id, group: (old @shelf).next_group() }
     @load() == (old self).load() + side.size
@@ -51,9 +54,12 @@ fn Node.consider_adopting(edit self, side: Side, round: Round, edit work: Work) 
   match round.answer(@room(), incoming: side.size) {
     :pass_on(next) => {
       work.note(:lacked_room(side.size))
+      @wanted[side.node] = side.size
       @send(next.host(), :find_home(side, next), edit work)
     }
-    :accept if side.node == @id => @offer = :refused(side.size)
+    :accept if side.node == @id => {
+      @offer = if @offer is :pending(true) { :idle } else { :refused(side.size) }
+    }
     :accept => {
       into = @shelf.new_group()
       @reserve(into, side.size)
@@ -71,4 +77,20 @@ fn Node.answer_invitation(edit self, side: Side, to: Destination, edit work: Wor
   } else {
     @send(to.node, :decline(to.group, side.size), edit work)
   }
+}
+
+// Tells the nodes whose groups it refused, if it has room for them now.
+fn Node.announce_room(edit self, edit work: Work) {
+  claim @moves_nothing(work, old self, old work)
+
+  room = @room()
+  for node, size in @wanted {
+    if size <= room { @send(node, :has_room, edit work) }
+  }
+
+  @wanted.retain((_, size) => size > room)
+}
+
+fn Node.forget_refusals(edit self) {
+  @offer = if @offer is :pending(_) { :pending(true) } else { :idle }
 }
