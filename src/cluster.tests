@@ -8,6 +8,7 @@ fn random_scenario(seed: Int) -> Scenario {
   var rng = random.new(seed), text = "", added = 0
   node_count = rng.between(1, 4)
   identifier_count = rng.between(2, 10)
+  is_resized = rng.chance(0.7)
   for node in 0..node_count { text += "node n{node} {rng.below(12)}\n" }
   for _ in 0..20 {
     identifiers = List.filled_by(rng.below(3), _ => "i{rng.below(identifier_count)}").join(" ")
@@ -18,6 +19,7 @@ fn random_scenario(seed: Int) -> Scenario {
       text += "correct r{rng.below(added)} {identifiers}\n"
     }
 
+    if is_resized and rng.chance(0.2) { text += "resize n{rng.below(node_count)} {rng.below(9)}\n" }
     if rng.chance(0.3) { text += "search r{rng.below(added)}\n" }
     if rng.chance(0.2) { text += "crash n{rng.below(node_count)} {rng.below(200)}\n" }
     if rng.chance(0.5) { text += "wait {rng.below(60)}\n" }
@@ -76,6 +78,13 @@ test "whatever goes wrong, each record is always in one place, and the groups en
   expect groups.all(group => group.all(record => record == latest[record.id]))
   expect cluster.nodes.all(node => node.is_idle())
   expect audit.find_fault(cluster, plan.actions) is none
+
+  var capacities = plan.nodes.map(spec => spec.capacity)
+  for action in plan.actions {
+    if action is :resize(node, capacity) { capacities[node] = capacity }
+  }
+
+  expect cluster.nodes.map(node => node.capacity) == capacities
 
   expect cluster.answers.size == plan.actions.count(action => action is :search(_, _))
   for found in cluster.answers {

@@ -11,6 +11,7 @@ pub type Event =
   | shipped(List<RecordId>, to: NodeId)
   | unpacked(count: Size, group_size: Size)
   | split(sizes: List<Size>)
+  | resized(capacity: Size)
   | crashed(ticks: Int)
 
 pub fn Event.describe(self, node_names: [Text]) -> Text {
@@ -23,6 +24,7 @@ pub fn Event.describe(self, node_names: [Text]) -> Text {
     :shipped(ids, to) => "ships {ids.sorted().join(" ")} to {node_names[to]}"
     :unpacked(count, size) => "unpacks {count.with_noun("record")}, making a group of {size}"
     :split(sizes) => "splits a group into {sizes.map(size => "{size}").join(" + ")}"
+    :resized(capacity) => "is resized to hold {capacity.with_noun("record")}"
     :crashed(ticks) => "crashes, and is down for {ticks.with_noun("tick")}"
   }
 }

@@ -15,7 +15,7 @@ pub type Lab {
   added_at: Map<RecordId, NodeId> = Map(),
   answers: List<Text> = [],
   refused: Set<(NodeId, Int)> = Set(),  // groups that their first choice of node had no room for
-  overfilled: Set<NodeId> = Set(),      // nodes that had to take what every node had refused
+  overfilled: Set<NodeId> = Set(),      // nodes that a resize or a last resort left with too much
 }
 
 pub fn Lab.new(capacities: [Size]) -> Lab {
@@ -59,6 +59,10 @@ pub fn Lab.search(edit self, id: RecordId) {
     to: @added_at[id],
     message: :about(id, :search(@nodes.size)),
   })
+}
+
+pub fn Lab.resize(edit self, to: NodeId, capacity: Size) {
+  @mail.push(Letter { from: @nodes.size, to, message: :resize(capacity) })
 }
 
 fn Lab.deliver(edit self, at: Int) {
@@ -225,14 +229,19 @@ fn Lab.expect_fair(edit self, at: Int) {
 
 fn Lab.expect_within_capacity(edit self, received: Letter) {
   match received.message {
+    :resize(_) => @overfilled.add(received.to)
     :admit(_, round) | :find_host(_, round) if round.refusals == @nodes.size =>
       @overfilled.add(received.to)
     else => {}
   }
 
   // A lone node refuses by a message to itself, which never reaches the mail.
-  if @overfilled.has(received.to) or @nodes.size == 1 { return }
-  expect @commitments(received.to) <= @nodes[received.to].capacity
+  if @nodes.size == 1 { return }
+  if @commitments(received.to) <= @nodes[received.to].capacity {
+    @overfilled.swap_remove(received.to)
+  } else {
+    expect @overfilled.has(received.to)
+  }
 }
 
 fn Lab.expect_settled(self) {

@@ -2,6 +2,7 @@ import server/scenarios { CommandResult, run_command, write_file }
 
 const library: Str = embed "../examples/library.txt"
 const calm = "--loss 0 --repeats 0 --delay 1 --crashes 0"
+const rough = "--seed 7 --loss 40 --repeats 20 --delay 50 --crashes 25"
 
 fn with_tool(scene: fn()) {
   scenarios.run(main, autostart: false, files: [("library.txt", library)], scene)
@@ -104,6 +105,107 @@ test "an unrelated group moves to make room for a merger" with scenarios {
   })
 }
 
+test "a node that shrinks hands its smallest groups to the next nodes with room" with scenarios {
+  with_tool(() => {
+    expect brief("""
+      node a 3
+      node b 6
+      node c 1
+      add e1 b isbn:2
+      add e2 b isbn:2
+      add e3 b isbn:2
+      add r b
+      add q b
+      add p b
+      settle
+      resize b 4
+      """)
+      == """
+        Home  Size  Group
+        a        1  q
+        b        3  e1 e2 e3
+        b        1  r
+        c        1  p
+
+        Node  Records  Capacity
+        a           1         3
+        b           4         4
+        c           1         1
+
+        Traveled: 2 records, making 2 trips in 2 parcels
+        """
+  })
+}
+
+test "a spare machine takes a group once it arrives" with scenarios {
+  with_tool(() => {
+    expect brief("""
+      node a 2
+      node spare 0
+      add h1 a isbn:1
+      add h2 a isbn:1
+      add h3 a isbn:1
+      add x a
+      settle
+      search x
+      settle
+      resize spare 1
+      settle
+      search x
+      """)
+      == """
+        Search  Answered by  Result
+        x       a            x
+        x       spare        x
+
+        Home   Size  Group
+        a         3  h1 h2 h3
+        spare     1  x
+
+        Node   Records  Capacity
+        a            3         2  over capacity
+        spare        1         1
+
+        Traveled: 1 record, making 1 trip in 1 parcel
+        """
+  })
+}
+
+test "a node makes room when a merger frees some elsewhere, on a rough network" with scenarios {
+  with_tool(() => {
+    expect brief(
+      """
+        node a 4
+        node b 2
+        node c 2
+        add e1 a isbn:2
+        add e2 a isbn:2
+        add d1 a isbn:3
+        add d2 a isbn:3
+        add m1 b isbn:4
+        add m2 c
+        settle
+        resize a 3
+        settle
+        correct m2 isbn:4
+        """,
+      rough,
+    ) == """
+      Home  Size  Group
+      a        2  e1 e2
+      b        2  m1 m2
+      c        2  d1 d2
+
+      Node  Records  Capacity
+      a           2         3
+      b           2         2
+      c           2         2
+
+      Traveled: 3 records, making 3 trips in 2 parcels
+      """
+  })
+}
+
 test "refuses bad input" with scenarios {
   with_tool(() => {
     expect run_command("run -", input: "node a 1\nadd r b")
@@ -146,6 +248,19 @@ test "the trace tells of local and overlapping mergers" with scenarios {
       == "a merges its own groups of 2 and 1"
     expect story("node a 9\nnode b 9\nadd p a x y\nadd q b x y")
       .has("a tells q to back off, as p is in another merger")
+  })
+}
+
+test "the trace tells of a resize, which waits for a node that's down" with scenarios {
+  with_tool(() => {
+    expect story("node a 1\nnode b 1\nadd p a\nsettle\nresize a 0\ncrash a 50") == [
+      "a admits p",
+      "a crashes, and is down for 50 ticks",
+      "a is resized to hold 0 records",
+      "a has no room for 1 record",
+      "a ships p to b",
+      "b unpacks 1 record, making a group of 1",
+    ]
   })
 }
 

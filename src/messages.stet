@@ -17,8 +17,9 @@ pub type Message =
   | has_room                      // A node that refused the group could take it now.
   | fetch(GroupId, Destination)   // The host has set room aside for this group.
   | parcel(into: GroupId, List<Record>)
-  | release(GroupId)  // The group stays as it is, and can be unlocked.
-  | found(Found)      // for the desk
+  | release(GroupId)        // The group stays as it is, and can be unlocked.
+  | resize(capacity: Size)  // from the desk, whose messages arrive in order, so the last one wins
+  | found(Found)            // for the desk
 
 // What can be asked of the node that holds a record.
 pub type Request =
@@ -47,7 +48,7 @@ pub fn Message.cargo(self) -> List<RecordId> {
     :parcel(_, records) => records.map(record => record.id)
     :about(_, _) | :notify(_, _) | :find_host(_, _) | :find_home(_, _) => []
     :invite(_, _) | :decline(_, _) | :has_room => []
-    :fetch(_, _) | :release(_) | :found(_) => []
+    :fetch(_, _) | :release(_) | :resize(_) | :found(_) => []
   }
 }
 

@@ -94,8 +94,9 @@ pub fn Node.receive(edit self, take message: Message) -> Step {
 fn Node.handle(edit self, message: Message, edit work: Work) {
   claim conserves(old @shelf, message.records() + (old work).cargo(), @shelf, work.cargo())
 
-  // A node only goes over its capacity, or further over it, for records that every node has
-  // refused.
+  // Apart from a resize, a node only goes over its capacity, or further over it, for records that
+  // every node has refused.
+  claim @capacity == if message is :resize(capacity) { capacity } else { old @capacity }
   claim @load() <= max((old self).load(), @capacity) or message.is_last_resort()
 
   match message {
@@ -110,6 +111,7 @@ fn Node.handle(edit self, message: Message, edit work: Work) {
     :fetch(group, destination) => @ship(group, destination, edit work)
     :parcel(into, records) => @unpack(into, records, edit work)
     :release(group) => @unlock(group, edit work)
+    :resize(capacity) => @resize(capacity, edit work)
     :found(_) => panic("only the desk searches")
   }
 }

@@ -231,6 +231,59 @@ test "a node doesn't ask again for room that has been refused, unless it needs l
   expect step.sends.any(sent => sent.message is :find_home(_, _)) == is_less
 }
 
+// Node 0 has the groups a, b+c and d+e+f, and there are two empty nodes.
+fn three_groups(capacities: [Size]) -> Lab {
+  var lab = Lab(capacities)
+  lab.add(0, "d y, e y, f y, b x, c x, a")
+  lab.settle()
+  lab
+}
+
+test "in every order: a node that shrinks hands over its smallest groups, until it fits" {
+  (capacity, layout) = each(
+    (6, "a b+c d+e+f |  | "),
+    (5, "b+c d+e+f | a | "),
+    (4, "d+e+f | a | b+c"),
+    (0, "d+e+f | a | b+c"),
+  )
+
+  var lab = three_groups([6, 2, 4])
+  lab.resize(0, capacity)
+  expect lab.every_outcome() == [layout]
+}
+
+test "a group stays if its node fits by the time that it's invited, and the room is given back" {
+  var lab = three_groups([6, 1, 0])
+  lab.resize(0, 0)
+  lab.resize(0, 6)
+  lab.settle()
+  lab.add(0, "g")
+  lab.settle()
+  expect lab.layout() == "a b+c d+e+f | g | "
+}
+
+test "in every order: room that was set aside in vain goes to another node that wanted it" {
+  var lab = Lab([1, 1, 1])
+  lab.add(0, "a")
+  lab.add(1, "b")
+  lab.settle()
+  lab.resize(0, 0)
+  lab.resize(1, 0)
+  lab.resize(0, 1)
+  expect lab.every_outcome() == ["a |  | b", "b |  | a"]
+}
+
+test "in every order: a node waits for its smallest group's merger, which may be all it needs" {
+  var lab = Lab([3, 9, 9])
+  lab.add(0, "a, b x, c x")
+  lab.add(1, "d y, e y")
+  lab.settle()
+  lab.correct("a y")
+  lab.deliver_oldest(2)
+  lab.resize(0, 2)
+  expect lab.every_outcome() == ["b+c | a+d+e | "]
+}
+
 // Node 0 of two, with these records, which all have the identifier x.
 fn node_holding(ids: [RecordId], capacity: Size) -> Node {
   var node = Node(0, 2, capacity)
@@ -347,7 +400,7 @@ test "in every order: a search during a merger finds the old group or the new on
 }
 
 // The lab checks the rules after each delivery, and compares the settled groups with the model's.
-test "random catalogs keep the rules in random orders" (seed: u64) {
+test "random catalogs keep the rules in random orders" (seed: u64, is_resized: Bool) {
   var rng = random.new(seed)
   node_count = rng.between(1, 5)
   identifier_count = rng.between(2, 14)
@@ -361,6 +414,7 @@ test "random catalogs keep the rules in random orders" (seed: u64) {
       lab.correct("r{rng.below(added)} {identifiers}")
     }
 
+    if is_resized and rng.chance(0.2) { lab.resize(rng.below(node_count), rng.below(14)) }
     if rng.chance(0.2) { lab.search("r{rng.below(added)}") }
     lab.deliver_at_random(rng.below(12), edit rng)
     if rng.chance(0.05) { lab.settle() }

@@ -13,6 +13,11 @@ type Offer =
   | pending(is_outdated: Bool)  // It's outdated if room has appeared since it set out.
   | refused(size: Size)         // No node has room for that many records.
 
+fn Node.resize(edit self, capacity: Size, edit work: Work) {
+  @capacity = capacity
+  work.note(:resized(capacity))
+}
+
 // If the next group is in a merger, none leaves yet. The merger may grow it, or take it away.
 fn Node.next_to_leave(edit self) -> Side? {
   claim identical(self, Node { ..old self, shelf: @shelf })

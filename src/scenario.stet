@@ -12,6 +12,7 @@ pub type Action =
   | add(Record, via: NodeId)
   | correct(Record, via: NodeId)
   | search(RecordId, via: NodeId)
+  | resize(NodeId, capacity: Size)
   | crash(NodeId, ticks: u32)
   | wait(ticks: u32)
   | settle
@@ -45,6 +46,7 @@ table Keyword | usage: Str {
   crash       | "crash NODE TICKS"
   wait        | "wait TICKS"
   settle      | "settle"
+  resize      | "resize NODE CAPACITY"
 }
 
 fn Parser.read_line(edit self, line: Str) {
@@ -60,6 +62,7 @@ fn Parser.read_line(edit self, line: Str) {
     (:add, [id, node, ..]) => @add(id, @node_named(node), words[3..])
     (:correct, [id, ..]) => @correct(id, words[2..])
     (:search, [id]) => @actions.push(:search(id, @record_named(id).via))
+    (:resize, [node, capacity]) => @actions.push(:resize(@node_named(node), parse_number(capacity)))
     (:crash, [node, ticks]) => @actions.push(:crash(@node_named(node), parse_number(ticks)))
     (:wait, [ticks]) => @actions.push(:wait(parse_number(ticks)))
     (:settle, []) => @actions.push(:settle)

@@ -9,6 +9,7 @@ test "reads each kind of line, and skips comments" {
     crash west 7
     wait 20
     correct emma
+    resize east 4294967295
     settle
     """)
 
@@ -20,6 +21,7 @@ test "reads each kind of line, and skips comments" {
     :crash(1, 7),
     :wait(20),
     :correct(Record { id: "emma", identifiers: [], version: 2 }, 1),
+    :resize(0, 4294967295),
     :settle,
   ]
 }
@@ -39,6 +41,9 @@ test complaint {
   "node a 1\nadd r b"          => `line 2: there's no node "b"`
   "node a 1\nadd r a\nadd r a" => `line 3: there's already a record "r"`
   "node a 1\ncorrect r x"      => `line 2: no record "r" has been added`
+  "node a 1\nresize a"         => "line 2: expected resize NODE CAPACITY"
+  "node a 1\nresize b 1"       => `line 2: there's no node "b"`
+  "node a 1\nresize a -1"      => `line 2: "-1" isn't a number from 0 to 4294967295`
   "node a\u{1b} 1"             => "line 1: a word has a control character in it"
 }
 
