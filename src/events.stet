@@ -12,6 +12,7 @@ pub type Event =
   | unpacked(count: Size, group_size: Size)
   | split(sizes: List<Size>)
   | resized(capacity: Size)
+  | drained
   | crashed(ticks: Int)
 
 pub fn Event.describe(self, node_names: [Text]) -> Text {
@@ -25,6 +26,7 @@ pub fn Event.describe(self, node_names: [Text]) -> Text {
     :unpacked(count, size) => "unpacks {count.with_noun("record")}, making a group of {size}"
     :split(sizes) => "splits a group into {sizes.map(size => "{size}").join(" + ")}"
     :resized(capacity) => "is resized to hold {capacity.with_noun("record")}"
+    :drained => "is drained, and leaves service"
     :crashed(ticks) => "crashes, and is down for {ticks.with_noun("tick")}"
   }
 }

@@ -65,6 +65,10 @@ pub fn Lab.resize(edit self, to: NodeId, capacity: Size) {
   @mail.push(Letter { from: @nodes.size, to, message: :resize(capacity) })
 }
 
+pub fn Lab.drain(edit self, to: NodeId) {
+  @mail.push(Letter { from: @nodes.size, to, message: :drain })
+}
+
 fn Lab.deliver(edit self, at: Int) {
   letter = @mail.remove(at)
   sent_from = @mail.size
@@ -105,6 +109,8 @@ fn Lab.deliverable(self) -> List<Int> {
 
   found
 }
+
+pub fn Lab.is_seeking_host(self) -> Bool { @mail.any(letter => letter.message is :find_host(_, _)) }
 
 pub fn Lab.deliver_oldest(edit self, count: Int) {
   for _ in 0..count { @deliver(0) }
@@ -154,7 +160,7 @@ fn groups_on(node: Node) -> List<Text> {
 fn leaving_order(node: Node) -> List<List<RecordId>> {
   if node.shelf.record_count() <= node.capacity { return [] }
   as_reported = node.shelf.groups().map(group => node.shelf.ids_in(group).sorted()).sorted()
-  as_reported.sorted_by(ids => ids.size)
+  as_reported.sorted_by(ids => if node.is_drained { -ids.size } else { ids.size })
 }
 
 fn Lab.shelved(self) -> List<Record> {
@@ -203,11 +209,11 @@ fn Lab.expect_fair(edit self, at: Int) {
         for side in sides { @refused.add((side.node, side.group)) }
       }
     }
-    :find_home(side, _) => {
+    :find_home(side, round) => {
       // An offer goes around in order, and only passes a node that lacks room.
       expect sent.to == (sent.from + 1) % @nodes.size
       expect @commitments(sent.from) + side.size > @nodes[sent.from].capacity
-      if sent.from == side.node {
+      if round.refusals == 1 {
         node = @nodes[side.node]
         expect leaving_order(node).first() == node.shelf.ids_in(side.group).sorted()
 
@@ -229,8 +235,10 @@ fn Lab.expect_fair(edit self, at: Int) {
 
 fn Lab.expect_within_capacity(edit self, received: Letter) {
   match received.message {
-    :resize(_) => @overfilled.add(received.to)
+    :resize(_) | :drain => @overfilled.add(received.to)
     :admit(_, round) | :find_host(_, round) if round.refusals == @nodes.size =>
+      @overfilled.add(received.to)
+    :find_home(side, round) if round.refusals == @nodes.size and @nodes[side.node].is_drained =>
       @overfilled.add(received.to)
     else => {}
   }
@@ -251,6 +259,7 @@ fn Lab.expect_settled(self) {
   expect @nodes.flat_map(groups_on).sorted() == expected
 
   for node in @nodes {
+    expect not node.is_drained or groups_on(node).is_empty()
     for ids in leaving_order(node) {
       expect @nodes.all(other => other.shelf.record_count() + ids.size > other.capacity)
     }

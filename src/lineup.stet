@@ -24,3 +24,8 @@ pub fn Lineup.remove(edit self, group: Int) -> ignorable Place? {
 }
 
 pub fn Lineup.smallest(self) -> Int? { @order.first()?.value }
+
+pub fn Lineup.largest(self) -> Int? {
+  size = (try @order.last()).key.0
+  @order.iter().at_least((size, "")).first()?.value
+}

@@ -141,7 +141,7 @@ fn Node.consider_hosting(edit self, merger: Merger, round: Round, edit work: Wor
 
   movers = merger.movers(@id)
   incoming = movers.sum(side => side.size)
-  match round.answer(@room(), incoming) {
+  match round.answer(@room(), incoming, @is_drained) {
     :pass_on(next) => {
       work.note(:lacked_room(incoming))
       @send(next.host(), :find_host(merger, next), edit work)

@@ -19,7 +19,8 @@ pub type Message =
   | parcel(into: GroupId, List<Record>)
   | release(GroupId)        // The group stays as it is, and can be unlocked.
   | resize(capacity: Size)  // from the desk, whose messages arrive in order, so the last one wins
-  | found(Found)            // for the desk
+  | drain
+  | found(Found)  // for the desk
 
 // What can be asked of the node that holds a record.
 pub type Request =
@@ -48,7 +49,7 @@ pub fn Message.cargo(self) -> List<RecordId> {
     :parcel(_, records) => records.map(record => record.id)
     :about(_, _) | :notify(_, _) | :find_host(_, _) | :find_home(_, _) => []
     :invite(_, _) | :decline(_, _) | :has_room => []
-    :fetch(_, _) | :release(_) | :resize(_) | :found(_) => []
+    :fetch(_, _) | :release(_) | :resize(_) | :drain | :found(_) => []
   }
 }
 

@@ -15,6 +15,7 @@ pub type Node {
   id: NodeId,
   node_count: Size,
   pub readonly capacity: Size,
+  pub readonly is_drained: Bool = false,
   pub readonly shelf: Shelf,
 
   // Where each record went when it last left. What's forwarded arrives after the record does.
@@ -42,6 +43,7 @@ pub type Node {
   wanted: Map<NodeId, Size> = Map(),
 }
   claim @reserved == @awaited.values().sum()
+  claim not @is_drained or @capacity == 0
 
   // A proposal only ever waits for a group that's later than its own in the fixed order.
   claim every group: GroupId {
@@ -96,8 +98,17 @@ fn Node.handle(edit self, message: Message, edit work: Work) {
 
   // Apart from a resize, a node only goes over its capacity, or further over it, for records that
   // every node has refused.
-  claim @capacity == if message is :resize(capacity) { capacity } else { old @capacity }
+  claim @capacity == match message {
+    :resize(capacity) => capacity
+    :drain => 0
+    else => old @capacity
+  }
+
   claim @load() <= max((old self).load(), @capacity) or message.is_last_resort()
+
+  // Draining is for good, and a drained node takes on no records, even as a last resort.
+  claim @is_drained == (old @is_drained or message is :drain)
+  claim if @is_drained { @load() <= (old self).load() }
 
   match message {
     :admit(record, round) => @admit(record, round, edit work)
@@ -112,6 +123,7 @@ fn Node.handle(edit self, message: Message, edit work: Work) {
     :parcel(into, records) => @unpack(into, records, edit work)
     :release(group) => @unlock(group, edit work)
     :resize(capacity) => @resize(capacity, edit work)
+    :drain => @drain(edit work)
     :found(_) => panic("only the desk searches")
   }
 }
@@ -139,7 +151,7 @@ spec fn Work.has_sent(self, before: Work, from: NodeId, mail: [Envelope]) -> Boo
 spec fn Node.load(self) -> Int { @shelf.record_count() + @awaited.values().sum() }
 
 spec fn Node.must_accept(self, incoming: Int, round: Round) -> Bool {
-  @load() + incoming <= @capacity or round.refusals == round.node_count
+  not @is_drained and (@load() + incoming <= @capacity or round.refusals == round.node_count)
 }
 
 // This is negative if the node is over capacity.
@@ -160,7 +172,7 @@ fn Node.admit(edit self, record: Record, round: Round, edit work: Work) {
     ])
   }
 
-  if round.answer(@room(), incoming: 1) is :pass_on(next) {
+  if round.answer(@room(), incoming: 1, is_drained: @is_drained) is :pass_on(next) {
     work.note(:lacked_room(1))
     @forwarding[record.id] = next.host()
     @send(next.host(), :admit(record, next), edit work)

@@ -284,6 +284,48 @@ test "in every order: a node waits for its smallest group's merger, which may be
   expect lab.every_outcome() == ["b+c | a+d+e | "]
 }
 
+test "in every order: a drained node hands over all its groups, largest first" {
+  var lab = three_groups([6, 4, 2])
+  lab.drain(0)
+  expect lab.every_outcome() == [" | a d+e+f | b+c"]
+}
+
+test "in every order: a group that had been refused leaves when its node is drained" {
+  var lab = Lab([1, 1, 1])
+  lab.add(0, "a x")
+  lab.add(2, "b")
+  lab.settle()
+  lab.correct("b x")
+  if each(false, true) { lab.settle() }
+  lab.drain(0)
+  expect lab.every_outcome() == [" | a+b | "]
+}
+
+test "in every order: two nodes that are drained at once both end up empty" {
+  var lab = three_groups([6, each(0, 6), each(0, 6)])
+  lab.drain(0)
+  lab.drain(1)
+  expect lab.every_outcome() == [" |  | a b+c d+e+f"]
+}
+
+test "a merger that fits nowhere goes to the node after the larger group's, if that's drained" {
+  var lab = two_groups([2, 3, 0])
+  lab.correct("c x y")
+  while not lab.is_seeking_host() { lab.deliver_oldest(1) }
+  lab.drain(1)
+  expect lab.every_outcome().all(layout => layout == " |  | a+b+c+d+e")
+}
+
+test "in every order: corrections and searches follow records out of a drained node" {
+  var lab = Lab([2, 1, 1])
+  lab.add(0, "a x, b x")
+  lab.settle()
+  lab.drain(0)
+  lab.correct("b")
+  lab.search("b")
+  expect lab.every_outcome() == [" | a | b; found b", " | b | a; found b"]
+}
+
 // Node 0 of two, with these records, which all have the identifier x.
 fn node_holding(ids: [RecordId], capacity: Size) -> Node {
   var node = Node(0, 2, capacity)
@@ -400,11 +442,16 @@ test "in every order: a search during a merger finds the old group or the new on
 }
 
 // The lab checks the rules after each delivery, and compares the settled groups with the model's.
-test "random catalogs keep the rules in random orders" (seed: u64, is_resized: Bool) {
+test "random catalogs keep the rules in random orders" (
+  seed: u64,
+  is_resized: Bool,
+  is_drained: Bool,
+) {
   var rng = random.new(seed)
   node_count = rng.between(1, 5)
   identifier_count = rng.between(2, 14)
   var lab = Lab(List.filled_by(node_count, _ => rng.below(14))), added = 0
+  var in_service = List.filled_by(node_count, id => NodeId(id))
   for _ in 0..40 {
     identifiers = List.filled_by(rng.below(4), _ => "i{rng.below(identifier_count)}").join(" ")
     if added == 0 or rng.chance(0.4) {
@@ -414,7 +461,9 @@ test "random catalogs keep the rules in random orders" (seed: u64, is_resized: B
       lab.correct("r{rng.below(added)} {identifiers}")
     }
 
-    if is_resized and rng.chance(0.2) { lab.resize(rng.below(node_count), rng.below(14)) }
+    at = rng.below(in_service.size)
+    if is_resized and rng.chance(0.2) { lab.resize(in_service[at], rng.below(14)) }
+    if is_drained and in_service.size > 1 and rng.chance(0.08) { lab.drain(in_service.remove(at)) }
     if rng.chance(0.2) { lab.search("r{rng.below(added)}") }
     lab.deliver_at_random(rng.below(12), edit rng)
     if rng.chance(0.05) { lab.settle() }

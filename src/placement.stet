@@ -52,34 +52,43 @@ pub fn Merger.round(self, node_count: Size) -> Round {
 
   claim result.refusals == 0 and result.node_count == node_count
   claim result.host_after(0) == @larger.node and result.host_after(1) == @smaller.node
+  claim result.last_resort == @larger.node
 
-  Round { first: @larger.node, second: @smaller.node, node_count, refusals: 0 }
+  first = @larger.node
+  Round { first, second: @smaller.node, node_count, refusals: 0, last_resort: first }
 }
 
-// A request for room that passes from node to node. If they all refuse, it returns to the first.
+// A request for room that passes from node to node. If they all refuse, it returns to the first,
+// and from there goes on to the next node for as long as it meets drained ones.
 pub type Round {
   first: NodeId,
   second: NodeId,
   pub readonly node_count: Size,
   pub readonly refusals: Size,
+  pub readonly last_resort: NodeId,
 }
   claim @first < @node_count and @second < @node_count and @refusals <= @node_count
   claim @first != @second or @node_count == 1
+  claim @last_resort < @node_count and (@last_resort == @first or @refusals == @node_count)
 
 pub fn Round.starting_at(first: NodeId, node_count: Size) -> Round {
   require first < node_count
 
   claim result.refusals == 0 and result.node_count == node_count and result.host() == first
+  claim result.last_resort == first
 
-  Round { first, second: (first + 1) % node_count, node_count, refusals: 0 }
+  Round { first, second: (first + 1) % node_count, node_count, refusals: 0, last_resort: first }
 }
 
 // The node whose turn it is.
-pub fn Round.host(self) -> NodeId { @host_after(@refusals) }
+pub fn Round.host(self) -> NodeId {
+  if @is_refused_by_all() { @last_resort } else { @host_after(@refusals) }
+}
 
 // The round once that node has refused too.
 pub spec fn Round.passed_on(self) -> Round {
-  Round { ..self, refusals: min(@refusals + 1, @node_count) }
+  if @refusals < @node_count { return Round { ..self, refusals: @refusals + 1 } }
+  Round { ..self, last_resort: if @last_resort + 1 < @node_count { @last_resort + 1 } else { 0 } }
 }
 
 pub fn Round.is_refused_by_all(self) -> Bool { @refusals == @node_count }
@@ -100,20 +109,26 @@ pub type Answer = accept | pass_on(Round)
 
 // What the host says when it's asked to take in `incoming` records. Its `room` is negative if it's
 // already over capacity.
-pub fn Round.answer(self, room: Int, incoming: Size) -> Answer {
-  claim (result is :accept) == (incoming <= room or @refusals == @node_count)
-  claim if result is :pass_on(next) { next == Round { ..self, refusals: @refusals + 1 } }
+pub fn Round.answer(self, room: Int, incoming: Size, is_drained: Bool) -> Answer {
+  claim (result is :accept) == (not is_drained and (incoming <= room or @refusals == @node_count))
+  claim if result is :pass_on(next) { next == @passed_on() }
 
-  if incoming <= room or @is_refused_by_all() { return :accept }
+  if not is_drained and (incoming <= room or @is_refused_by_all()) { return :accept }
+  if @is_refused_by_all() {
+    return :pass_on(Round { ..self, last_resort: (@last_resort + 1) % @node_count })
+  }
+
   :pass_on(Round { ..self, refusals: @refusals + 1 })
 }
 
-// No node is overfilled until every node has had its turn, and then it's the first choice.
+// No node is overfilled until every node has had its turn, and then it's the last resort.
 pub proof fn overfilling_is_a_last_resort(round: Round, room: Int, incoming: Size, other: NodeId) {
-  require round.answer(room, incoming) is :accept, incoming > room, other < round.node_count
+  require round.answer(room, incoming, is_drained: false) is :accept,
+    incoming > room,
+    other < round.node_count
 
   claim any turn in 0..round.refusals { round.host_after(turn) == other }
-  claim round.host() == round.host_after(0)
+  claim round.host() == round.last_resort
 
   spec steps = round.steps_to(other)
   spec turn = if other == round.first {

@@ -1,4 +1,5 @@
-// How a node that's over capacity hands groups to others, one at a time:
+// How a node that's over capacity hands groups to others, one at a time. A drained node has a
+// capacity of 0, so it hands over all of them.
 //
 // 1. It offers the group that's next to leave, and the nodes are asked in turn for room.
 // 2. The first with room sets it aside, and invites the group.
@@ -14,8 +15,18 @@ type Offer =
   | refused(size: Size)         // No node has room for that many records.
 
 fn Node.resize(edit self, capacity: Size, edit work: Work) {
+  if @is_drained { panic("a scenario can't resize a drained node") }
   @capacity = capacity
   work.note(:resized(capacity))
+}
+
+fn Node.drain(edit self, edit work: Work) {
+  @capacity = 0
+  @is_drained = true
+  work.note(:drained)
+
+  // Groups that have been refused now have a last resort.
+  @forget_refusals()
 }
 
 // If the next group is in a merger, none leaves yet. The merger may grow it, or take it away.
@@ -24,7 +35,7 @@ fn Node.next_to_leave(edit self) -> Side? {
   claim identical(@shelf, (old @shelf).with_lineup_of(@shelf))
 
   if @shelf.record_count() <= @capacity { return none }
-  group = try @shelf.next_to_leave()
+  group = try @shelf.next_to_leave(is_largest_first: @is_drained)
   if @locked.has(group) { none } else { @side(group) }
 }
 
@@ -56,7 +67,7 @@ fn Node.consider_adopting(edit self, side: Side, round: Round, edit work: Work) 
     @load() == (old self).load()
   }
 
-  match round.answer(@room(), incoming: side.size) {
+  match round.answer(@room(), side.size, @is_drained) {
     :pass_on(next) => {
       work.note(:lacked_room(side.size))
       @wanted[side.node] = side.size

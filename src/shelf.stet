@@ -69,7 +69,7 @@ pub fn Shelf.records_in(self, group: GroupId) -> List<Record> {
 }
 
 // The first call puts the groups in order, and they're kept in order from then on.
-pub fn Shelf.next_to_leave(edit self) -> GroupId? {
+pub fn Shelf.next_to_leave(edit self, is_largest_first: Bool) -> GroupId? {
   claim identical(self, (old self).with_lineup_of(self))
 
   if @lineup is none {
@@ -78,7 +78,7 @@ pub fn Shelf.next_to_leave(edit self) -> GroupId? {
     @lineup = lineup
   }
 
-  (try @lineup).smallest()
+  if is_largest_first { (try @lineup).largest() } else { (try @lineup).smallest() }
 }
 
 pub spec fn Shelf.with_lineup_of(self, other: Shelf) -> Shelf {

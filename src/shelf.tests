@@ -36,7 +36,10 @@ test "removing a group hands over all of its records" {
   expect shelf.group_of("a") is none
 }
 
-test "the lineup follows every change, whenever it's first asked for" (seed: u64) {
+test "the lineup follows every change, whenever it's first asked for" (
+  seed: u64,
+  is_largest_first: Bool,
+) {
   var rng = random.new(seed), shelf = Shelf()
   for step in 0..40 {
     record = Record { id: "{rng.below(9)}-{step}", identifiers: ["i{rng.below(3)}"] }
@@ -53,14 +56,16 @@ test "the lineup follows every change, whenever it's first asked for" (seed: u64
 
     if rng.chance(0.8) { continue }
     as_reported = shelf.groups().sorted_by(group => shelf.ids_in(group).sorted())
-    expect shelf.next_to_leave() == as_reported.min_by(group => shelf.size_of(group))
+    sign = if is_largest_first { -1 } else { 1 }
+    in_order = as_reported.sorted_by(group => sign * shelf.size_of(group))
+    expect shelf.next_to_leave(is_largest_first) == in_order.first()
 
     var rest = copy shelf
-    for group in as_reported.sorted_by(each => shelf.size_of(each)) {
-      expect rest.next_to_leave() == group
+    for group in in_order {
+      expect rest.next_to_leave(is_largest_first) == group
       _ = rest.remove_group(group)
     }
 
-    expect rest.next_to_leave() is none
+    expect rest.next_to_leave(is_largest_first) is none
   }
 }
