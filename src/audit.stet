@@ -11,6 +11,7 @@ pub table Fault     | message: LogLine {
   unfinished_work   | "some work was left unfinished"
   unanswered_search | "the answers don't match the searches"
   wrong_groups      | "the groups are wrong"
+  unfinished_drain  | "a drained node still holds records"
   unused_room       | "a node is over capacity though another has room for one of its groups"
 }
 
@@ -18,6 +19,7 @@ pub fn find_fault(cluster: Cluster, actions: [Action]) -> Fault? {
   if not cluster.is_idle() { return :unfinished_work }
   if not answers_each_search(cluster.answers, actions) { return :unanswered_search }
   if not is_correct(cluster.groups(), actions) { return :wrong_groups }
+  if not has_emptied_drained(cluster.nodes, actions) { return :unfinished_drain }
   if leaves_room_unused(cluster.nodes) { return :unused_room }
   none
 }
@@ -29,6 +31,10 @@ fn answers_each_search(answers: [Found], actions: [Action]) -> Bool {
   }
 
   answers.map(found => found.record).sorted() == asked.sorted()
+}
+
+fn has_emptied_drained(nodes: [Node], actions: [Action]) -> Bool {
+  actions.all(action => not (action is :drain(id) and nodes[id].shelf.record_count() > 0))
 }
 
 fn leaves_room_unused(nodes: [Node]) -> Bool {

@@ -110,6 +110,7 @@ pub fn Cluster.run<E>(edit self, actions: [Action], watch: fn(Cluster) fails E) 
       :correct(record, via) => @submit(via, :about(record.id, :correct(record)))
       :search(id, via) => @submit(via, :about(id, :search(@desk())))
       :resize(node, capacity) => @submit(node, :resize(capacity))
+      :drain(node) => @submit(node, :drain)
       :crash(node, ticks) => {
         @crash(node, ticks)
         @show(watch)

@@ -8,7 +8,8 @@ fn random_scenario(seed: Int) -> Scenario {
   var rng = random.new(seed), text = "", added = 0
   node_count = rng.between(1, 4)
   identifier_count = rng.between(2, 10)
-  is_resized = rng.chance(0.7)
+  has_operator = rng.chance(0.7)
+  var in_service = List.filled_by(node_count, node => "n{node}")
   for node in 0..node_count { text += "node n{node} {rng.below(12)}\n" }
   for _ in 0..20 {
     identifiers = List.filled_by(rng.below(3), _ => "i{rng.below(identifier_count)}").join(" ")
@@ -19,7 +20,12 @@ fn random_scenario(seed: Int) -> Scenario {
       text += "correct r{rng.below(added)} {identifiers}\n"
     }
 
-    if is_resized and rng.chance(0.2) { text += "resize n{rng.below(node_count)} {rng.below(9)}\n" }
+    at = rng.below(in_service.size)
+    if has_operator and rng.chance(0.2) { text += "resize {in_service[at]} {rng.below(9)}\n" }
+    if has_operator and in_service.size > 1 and rng.chance(0.08) {
+      text += "drain {in_service.remove(at)}\n"
+    }
+
     if rng.chance(0.3) { text += "search r{rng.below(added)}\n" }
     if rng.chance(0.2) { text += "crash n{rng.below(node_count)} {rng.below(200)}\n" }
     if rng.chance(0.5) { text += "wait {rng.below(60)}\n" }
@@ -82,6 +88,7 @@ test "whatever goes wrong, each record is always in one place, and the groups en
   var capacities = plan.nodes.map(spec => spec.capacity)
   for action in plan.actions {
     if action is :resize(node, capacity) { capacities[node] = capacity }
+    if action is :drain(node) { capacities[node] = 0 }
   }
 
   expect cluster.nodes.map(node => node.capacity) == capacities
@@ -241,4 +248,11 @@ test "the final check notices room that a node over capacity should have used" {
   cluster.nodes[2] = Node(2, 3, room)
   fault = audit.find_fault(cluster, scenario.parse(text).actions)
   expect fault == if room == 2 { :unused_room } else { none }
+}
+
+test "the final check notices a record on a node that was to be drained" {
+  text = "node a 1\nnode b 1\nadd p a"
+  cluster = settle(text)
+  expect audit.find_fault(cluster, scenario.parse("{text}\ndrain a").actions) == :unfinished_drain
+  expect audit.find_fault(cluster, scenario.parse("{text}\ndrain b").actions) is none
 }

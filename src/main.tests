@@ -206,10 +206,119 @@ test "a node makes room when a merger frees some elsewhere, on a rough network" 
   })
 }
 
+test "a drained node empties through a crash, and still passes requests on" with scenarios {
+  with_tool(() => {
+    expect brief(
+      """
+        node a 9
+        node b 3
+        node c 4
+        add x a
+        add e1 a isbn:2
+        add e2 a isbn:2
+        add h1 a isbn:1
+        add h2 a isbn:1
+        add h3 a isbn:1
+        settle
+        drain a
+        wait 30
+        crash a 200
+        settle
+        add n a
+        correct h3 isbn:9
+        settle
+        search h1
+        """,
+      rough,
+    ) == """
+      Search  Answered by  Result
+      h1      b            h1 h2
+
+      Home  Size  Group
+      b        2  h1 h2
+      b        1  h3
+      c        2  e1 e2
+      c        1  n
+      c        1  x
+
+      Node  Records  Capacity
+      a           0         0  drained
+      b           3         3
+      c           4         4
+
+      Traveled: 6 records, making 6 trips in 3 parcels
+      """
+  })
+}
+
+test "a drained group that fits nowhere goes to the next node, which makes room" with scenarios {
+  with_tool(() => {
+    expect brief("""
+      node a 3
+      node b 2
+      node c 3
+      add x a
+      add y a
+      add h1 c isbn:1
+      add h2 c isbn:1
+      add h3 c isbn:1
+      settle
+      drain c
+      """)
+      == """
+        Home  Size  Group
+        a        3  h1 h2 h3
+        b        1  x
+        b        1  y
+
+        Node  Records  Capacity
+        a           3         3
+        b           2         2
+        c           0         0  drained
+
+        Traveled: 5 records, making 5 trips in 3 parcels
+        """
+  })
+}
+
+test "a drained node is never the last resort for a new record" with scenarios {
+  with_tool(() => {
+    expect brief("""
+      node a 1
+      node b 2
+      node c 1
+      add p a
+      add q c
+      drain b
+      settle
+      add r b
+      """)
+      == """
+        Home  Size  Group
+        a        1  p
+        c        1  q
+        c        1  r
+
+        Node  Records  Capacity
+        a           1         1
+        b           0         0  drained
+        c           2         1  over capacity
+
+        Traveled: 0 records, making 0 trips in 0 parcels
+        """
+  })
+}
+
 test "refuses bad input" with scenarios {
   with_tool(() => {
     expect run_command("run -", input: "node a 1\nadd r b")
       == CommandResult { exit_code: 2, stderr: "editions: line 2: there's no node \"b\"\n" }
+    expect run_command("run - --brief", input: "node a 2\nnode b 2\ndrain a\ndrain b\n")
+      == CommandResult {
+        exit_code: 2,
+        stderr: "editions: line 4: node \"b\" is the last one in service\n",
+      }
+
     expect run_command("run x")
       == CommandResult { exit_code: 2, stderr: "editions: \"x\": no such file or folder\n" }
     write_file("latin1.txt", [0xe9])
@@ -260,6 +369,22 @@ test "the trace tells of a resize, which waits for a node that's down" with scen
       "a has no room for 1 record",
       "a ships p to b",
       "b unpacks 1 record, making a group of 1",
+    ]
+  })
+}
+
+test "the trace tells of a drain, and of a merger that passes over the drained node"
+    with scenarios {
+  input = "node a 2\nnode b 1\nnode c 0\nadd p a x\nadd q a x\nadd r b\nsettle\ncorrect r x\nwait 4\ndrain a"
+  with_tool(() => {
+    expect story(input)[5..12] == [
+      "a has no room for 1 record",
+      "b has no room for 2 records",
+      "a is drained, and leaves service",
+      "c has no room for 3 records",
+      "a has no room for 1 record",
+      "a ships p q to b",
+      "b unpacks 2 records, making a group of 3",
     ]
   })
 }

@@ -39,7 +39,12 @@ fn loads(cluster: Cluster, names: [Text]) -> Text {
   for id, node in cluster.nodes {
     count = node.shelf.record_count()
     var row: List<Text> = [names[id], "{count}", "{node.capacity}"]
-    if count > node.capacity { row.push("over capacity") }
+    if node.is_drained {
+      row.push("drained")
+    } else if count > node.capacity {
+      row.push("over capacity")
+    }
+
     rows.push(row)
   }
 

@@ -13,6 +13,7 @@ pub type Action =
   | correct(Record, via: NodeId)
   | search(RecordId, via: NodeId)
   | resize(NodeId, capacity: Size)
+  | drain(NodeId)
   | crash(NodeId, ticks: u32)
   | wait(ticks: u32)
   | settle
@@ -34,6 +35,7 @@ data Added { via: NodeId, version: Int }
 
 data Parser {
   capacities: Map<Text, Size> = Map(),  // A node's position here is its id.
+  drained: Set<NodeId> = Set(),
   added: Map<RecordId, Added> = Map(),
   actions: List<Action> = [],
 }
@@ -47,6 +49,7 @@ table Keyword | usage: Str {
   wait        | "wait TICKS"
   settle      | "settle"
   resize      | "resize NODE CAPACITY"
+  drain       | "drain NODE"
 }
 
 fn Parser.read_line(edit self, line: Str) {
@@ -62,7 +65,8 @@ fn Parser.read_line(edit self, line: Str) {
     (:add, [id, node, ..]) => @add(id, @node_named(node), words[3..])
     (:correct, [id, ..]) => @correct(id, words[2..])
     (:search, [id]) => @actions.push(:search(id, @record_named(id).via))
-    (:resize, [node, capacity]) => @actions.push(:resize(@node_named(node), parse_number(capacity)))
+    (:resize, [node, capacity]) => @resize(node, parse_number(capacity))
+    (:drain, [node]) => @drain(node)
     (:crash, [node, ticks]) => @actions.push(:crash(@node_named(node), parse_number(ticks)))
     (:wait, [ticks]) => @actions.push(:wait(parse_number(ticks)))
     (:settle, []) => @actions.push(:settle)
@@ -100,6 +104,29 @@ fn Parser.declare_node(edit self, name: Text, capacity: Size) {
 
 fn Parser.node_named(self, name: Str) -> NodeId {
   @capacities.position(name) else fail Invalid { message: "there's no node \"{name}\"" }
+}
+
+fn Parser.node_in_service(self, name: Str) -> NodeId {
+  node = @node_named(name)
+  if @drained.has(node) {
+    fail Invalid { message: "node \"{name}\" is already drained" }
+  }
+
+  node
+}
+
+fn Parser.resize(edit self, name: Str, capacity: Size) {
+  @actions.push(:resize(@node_in_service(name), capacity))
+}
+
+fn Parser.drain(edit self, name: Str) {
+  node = @node_in_service(name)
+  if @drained.size + 1 == @capacities.size {
+    fail Invalid { message: "node \"{name}\" is the last one in service" }
+  }
+
+  @drained.add(node)
+  @actions.push(:drain(node))
 }
 
 fn Parser.record_named(self, id: Str) -> edit Added fails Invalid {

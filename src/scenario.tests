@@ -10,6 +10,7 @@ test "reads each kind of line, and skips comments" {
     wait 20
     correct emma
     resize east 4294967295
+    drain west
     settle
     """)
 
@@ -22,6 +23,7 @@ test "reads each kind of line, and skips comments" {
     :wait(20),
     :correct(Record { id: "emma", identifiers: [], version: 2 }, 1),
     :resize(0, 4294967295),
+    :drain(1),
     :settle,
   ]
 }
@@ -47,4 +49,18 @@ test complaint {
   "node a\u{1b} 1"             => "line 1: a word has a control character in it"
 }
 
+fn complaint_after_draining(line: Str) -> Text { complaint("node a 1\nnode b 1\ndrain a\n{line}") }
+
+test complaint_after_draining {
+  "drain"      => "line 4: expected drain NODE"
+  "drain c"    => `line 4: there's no node "c"`
+  "drain a"    => `line 4: node "a" is already drained`
+  "resize a 1" => `line 4: node "a" is already drained`
+  "drain b"    => `line 4: node "b" is the last one in service`
+  "resize b 0" => "none"
+  "add r a"    => "none"
+  "crash a 1"  => "none"
+}
+
+expect complaint("node a 1\ndrain a") == `line 2: node "a" is the last one in service`
 expect complaint("burn r").starts_with(`line 1: "burn" isn't one of node, add, `)
