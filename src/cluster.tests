@@ -99,6 +99,58 @@ test "whatever goes wrong, each record is always in one place, and the groups en
   }
 }
 
+// Only one node ever has groups to hand over, so no two race, and there's just one right outcome.
+test "whatever goes wrong, groups leave in the model's order, for the model's homes" (
+  seed: Int,
+  loss: Rate,
+  repeats: Percent,
+  max_delay: Delay,
+  crashes: Percent,
+) {
+  var rng = random.new(seed), text = "", moves = 0
+  var places = List.filled(rng.between(2, 5), model.Place { capacity: 99 })
+  for node in 0..places.size { text += "node n{node} 99\n" }
+  giver = rng.below(places.size)
+  for work in 0..10 {
+    node = if rng.chance(0.7) { giver } else { rng.below(places.size) }
+    ids = List.filled_by(rng.between(1, 4), edition => "r{rng.below(20)}-{work}-{edition}")
+    for id in ids { text += "add {id} n{node} w{work}\n" }
+    places[node].groups.push(ids)
+  }
+
+  for node, edit place in places {
+    place.capacity = place.count() + rng.below(4)
+    text += "settle\nresize n{node} {place.capacity}\n"
+  }
+
+  for _ in 0..6 {
+    node = if rng.chance(0.4) { giver } else { rng.below(places.size) }
+    count = places[node].count()
+    places[node].capacity = if node == giver { rng.between(0, count) } else { count + rng.below(6) }
+    text += "settle\nresize n{node} {places[node].capacity}\n"
+    moves += model.hand_over(edit places, giver, is_drained: false)
+  }
+
+  if rng.chance(0.5) {
+    last = (giver + places.size - 1) % places.size
+    places[last].capacity = 99
+    moves += model.hand_over(edit places, giver, is_drained: false)
+    places[giver].capacity = 0
+    moves += model.hand_over(edit places, giver, is_drained: true)
+    text += "settle\nresize n{last} 99\nsettle\ndrain n{giver}\n"
+  }
+
+  plan = scenario.parse(text)
+  var cluster = Cluster(plan.nodes, Faults { loss, repeats, max_delay, crashes }, seed)
+  cluster.run(plan.actions, _ => {})
+  for at, node in cluster.nodes {
+    expect node.shelf.groups().map(group => node.shelf.ids_in(group).sorted()).sorted()
+      == places[at].groups.map(group => group.sorted()).sorted()
+  }
+
+  expect cluster.totals.parcels == moves
+}
+
 test "the network really does lose, repeat and reorder packets, but only if it's told to" {
   plan = random_scenario(1)
   var rough = Cluster(plan.nodes, Faults { loss: 99, repeats: 50, max_delay: 9 }, 1)

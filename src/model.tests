@@ -30,3 +30,25 @@ fn reached_from(
 fn touches(identifiers: [Text], reached: [(Text, List<Text>)]) -> Bool {
   reached.any(other => identifiers.any(identifier => other.1.has(identifier)))
 }
+
+// A node, and the ids in each of its groups.
+pub data Place { capacity: Int, groups: List<List<Text>> = [] }
+
+pub fn Place.count(self) -> Int { @groups.sum(group => group.size) }
+
+// Moves the groups that the node at `from` should hand over, and returns how many there were.
+pub fn hand_over(edit places: List<Place>, from: Int, is_drained: Bool) -> Int {
+  as_reported = places[from].groups.map(group => group.sorted()).sorted()
+  others = List.filled_by(places.size - 1, step => (from + 1 + step) % places.size)
+  var moves = 0
+  for group in as_reported.sorted_by(each => if is_drained { -each.size } else { each.size }) {
+    if places[from].count() <= places[from].capacity { break }
+    to = others.first_where(at => places[at].count() + group.size <= places[at].capacity)
+      else continue
+    places[from].groups.retain(each => each.sorted() != group)
+    places[to].groups.push(group)
+    moves += 1
+  }
+
+  moves
+}

@@ -24,3 +24,33 @@ awk 'BEGIN {
 }' > line.txt
 "$PROGRAM" run line.txt --loss 0 --delay 1 --crashes 0 > report.txt
 test "$(grep -cE '^a +150002  far near r0 ' report.txt)" = 1
+
+# A drained node's 100,000 records each travel once, though some fit nowhere.
+awk 'BEGIN {
+  print "node a 100000"
+  for (n = 1; n < 8; n++) print "node n" n, 14000
+  for (r = 0; r < 100000; r++) print "add r" r, "a"
+  print "settle\ndrain a"
+}' > drain.txt
+timeout 60 "$PROGRAM" run drain.txt > report.txt
+grep -qE '^n1 +16000 +14000  over capacity$' report.txt
+grep -q '^Traveled: 100,000 records, making 100,000 trips in 100,000 parcels$' report.txt
+
+# Eight nodes are overfilled with single records, and then a spare arrives that has just enough room.
+awk 'BEGIN {
+  for (n = 0; n < 8; n++) print "node n" n, 10000
+  print "node spare 0"
+  for (r = 0; r < 100000; r++) print "add r" r, "n" r % 8
+  print "settle\nresize spare 20000"
+}' > spare.txt
+timeout 60 "$PROGRAM" run spare.txt > report.txt
+test "$(grep -cE '^n[0-7] +10000 +10000$' report.txt)" = 8
+grep -q '^Traveled: 20,000 records, making 20,000 trips in 20,000 parcels$' report.txt
+
+# One group keeps growing on a node that's over capacity, which mustn't read it all each time.
+awk 'BEGIN {
+  print "node a 1\nnode b 0"
+  for (r = 0; r < 100000; r++) print "add r" r, "a", "x"
+}' > growing.txt
+timeout 60 "$PROGRAM" run growing.txt > report.txt
+grep -qE '^a +100000 +1  over capacity$' report.txt
