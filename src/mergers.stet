@@ -192,10 +192,7 @@ spec fn Node.has_fetched(
 fn Node.ship(edit self, group: GroupId, to: Destination, edit work: Work) {
   claim conserves(old @shelf, (old work).cargo(), @shelf, work.cargo())
   claim @load() == (old self).load() - (old @shelf).size_of(group)
-  claim every id: RecordId {
-    @shelf.copies_of(id)
-      == if (old @shelf).group_of(id) == group { 0 } else { (old @shelf).copies_of(id) }
-  }
+  claim @has_given_up(old self, group)
 
   records = @shelf.remove_group(group)
   for record in records { @forwarding[record.id] = to.node }
@@ -204,6 +201,13 @@ fn Node.ship(edit self, group: GroupId, to: Destination, edit work: Work) {
 
   // This has to come last, so that the postponed requests travel behind the parcel.
   @unlock(group, edit work)
+}
+
+spec fn Node.has_given_up(self, before: Node, group: GroupId) -> Bool {
+  every id: RecordId {
+    @shelf.copies_of(id)
+      == if before.shelf.group_of(id) == group { 0 } else { before.shelf.copies_of(id) }
+  }
 }
 
 fn Node.unpack(edit self, into: GroupId, records: [Record], edit work: Work) {

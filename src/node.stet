@@ -76,11 +76,15 @@ pub fn Node.new(id: NodeId, node_count: Size, capacity: Size) -> Node {
 pub fn Node.receive(edit self, take message: Message) -> Step {
   claim conserves(old @shelf, message.records(), @shelf, result.cargo())
 
+  // Whatever made room appear, no node that it would suit is left waiting to hear of it.
+  claim if (old self).wants_no_free_room() { @wants_no_free_room() }
+
   var work = Work {}
   spec came = message.records()
   work.local.push_back(message)
   while work.local.pop_front() is some(next) {
     invariant conserves(old @shelf, came, @shelf, work.cargo())
+    invariant if (old self).wants_no_free_room() { @wants_no_free_room() }
 
     room = @room()
     @handle(next, edit work)
@@ -109,6 +113,12 @@ fn Node.handle(edit self, message: Message, edit work: Work) {
   // Draining is for good, and a drained node takes on no records, even as a last resort.
   claim @is_drained == (old @is_drained or message is :drain)
   claim if @is_drained { @load() <= (old self).load() }
+
+  // It only keeps a node waiting for room that it lacks, and forgets none.
+  claim every node, _ in old @wanted { @wanted.has(node) }
+  claim every node, size in @wanted {
+    (old @wanted).get(node) == size or @is_drained or @load() + size > @capacity
+  }
 
   match message {
     :admit(record, round) => @admit(record, round, edit work)

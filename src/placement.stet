@@ -77,6 +77,11 @@ pub fn Round.starting_at(first: NodeId, node_count: Size) -> Round {
   claim result.refusals == 0 and result.node_count == node_count and result.host() == first
   claim result.last_resort == first
 
+  // The nodes are asked in declared order, going round.
+  claim every turn in 0..node_count {
+    result.host_after(turn) == first + turn - if first + turn < node_count { 0 } else { node_count }
+  }
+
   Round { first, second: (first + 1) % node_count, node_count, refusals: 0, last_resort: first }
 }
 

@@ -87,6 +87,10 @@ fn Node.consider_adopting(edit self, side: Side, round: Round, edit work: Work) 
 fn Node.answer_invitation(edit self, side: Side, to: Destination, edit work: Work) {
   claim conserves(old @shelf, (old work).cargo(), @shelf, work.cargo())
 
+  // A group leaves whole or not at all, and never from a merger or from a node that fits.
+  spec may_leave = (old @shelf).record_count() > old @capacity and not (old @locked).has(side.group)
+  claim @shelf.has_same_records(old @shelf) or (may_leave and @has_given_up(old self, side.group))
+
   @offer = :idle
   if @next_to_leave() == side {
     @ship(side.group, to, edit work)
@@ -99,12 +103,32 @@ fn Node.answer_invitation(edit self, side: Side, to: Destination, edit work: Wor
 fn Node.announce_room(edit self, edit work: Work) {
   claim @moves_nothing(work, old self, old work)
 
+  // A node is only forgotten once it has been told, and none that would fit is left waiting.
+  claim @wants_no_free_room()
+  claim every node, size in old @wanted { @wanted.get(node) == size or work.has_told(@id, node) }
+
   room = @room()
   for node, size in @wanted {
+    invariant every other, needed in @wanted {
+      _rest.has(other) or needed > room or work.has_told(@id, other)
+    }
+
     if size <= room { @send(node, :has_room, edit work) }
   }
 
   @wanted.retain((_, size) => size > room)
+}
+
+spec fn Node.wants_no_free_room(self) -> Bool {
+  every _, size in @wanted { @is_drained or @load() + size > @capacity }
+}
+
+spec fn Work.has_told(self, from: NodeId, to: NodeId) -> Bool {
+  if to == from {
+    @local.items().has(:has_room)
+  } else {
+    @step.sends.has(Envelope { to, message: :has_room })
+  }
 }
 
 fn Node.forget_refusals(edit self) {
