@@ -33,7 +33,8 @@ None.
 - A node hands over one group at a time. If the next is in a merger, the node waits for that to end.
   It also waits for a node that's down to answer, and doesn't skip it.
 - A group stays if, by the time that a home is found, its node fits or it's no longer the next to go.
-- When several nodes want the same room, the first whose request arrives gets it.
+- A node's room is judged when it's asked. If several want the same room, the first to ask gets it.
+  If all refuse a group, but one has reported room since, they're all asked again.
 - A node is in service until its `drain` reaches it. A group that it accepted before then still
   comes, and is handed on.
 - A search during a merger finds the record's old group or its new one, never part of either.

@@ -209,6 +209,27 @@ test "a merger finishes, whenever either node crashes" {
   expect cluster.groups().size == 1 and cluster.nodes[0].shelf.record_count() == 3
 }
 
+test "a drained node asks again before its last resort, if room has appeared meanwhile" {
+  // The offer passes b and c, and is held up at d while c grows.
+  cluster = settle("""
+    node a 2
+    node b 1
+    node c 0
+    node d 0
+    add p a x
+    add q a x
+    add r b
+    settle
+    crash d 1000
+    drain a
+    wait 100
+    resize c 2
+    """)
+
+  expect cluster.nodes.map(node => node.shelf.record_count()) == [0, 1, 2, 0]
+  expect cluster.totals.parcels == 1
+}
+
 test "a node does nothing until the longest of its outages is over" {
   plan = scenario.parse("node a 9\ncrash a 100\ncrash a 10\nadd p a")
   var cluster = Cluster(plan.nodes, Faults {}, 1)

@@ -52,7 +52,9 @@ fn Node.make_room(edit self, edit work: Work) {
 
 fn Node.consider_adopting(edit self, side: Side, round: Round, edit work: Work) {
   claim @moves_nothing(work, old self, old work)
-  claim if not (old self).must_accept(side.size, round) {
+  claim if side.node == @id and round.is_refused_by_all() and old @offer == :pending(true) {
+    identical(self, Node { ..old self, offer: :idle })
+  } else if not (old self).must_accept(side.size, round) {
     spec next = round.passed_on()
     @wanted.get(side.node) == side.size
       and identical(self, Node { ..old self, wanted: @wanted })
@@ -67,15 +69,19 @@ fn Node.consider_adopting(edit self, side: Side, round: Round, edit work: Work) 
     @load() == (old self).load()
   }
 
+  // If room has appeared behind the offer, it's too soon to give up or to use the last resort.
+  if side.node == @id and round.is_refused_by_all() and @offer is :pending(true) {
+    @offer = :idle
+    return
+  }
+
   match round.answer(@room(), side.size, @is_drained) {
     :pass_on(next) => {
       work.note(:lacked_room(side.size))
       @wanted[side.node] = side.size
       @send(next.host(), :find_home(side, next), edit work)
     }
-    :accept if side.node == @id => {
-      @offer = if @offer is :pending(true) { :idle } else { :refused(side.size) }
-    }
+    :accept if side.node == @id => @offer = :refused(side.size)
     :accept => {
       into = @shelf.new_group()
       @reserve(into, side.size)
