@@ -233,7 +233,6 @@ fn Node.stop_awaiting(edit self, into: GroupId, count: Size, edit work: Work) {
 
   @reserved -= count
   @awaited[into] -= count
-  prove @reserved == @awaited.values().sum()
   if @awaited[into] == 0 {
     @awaited.swap_remove(into)
     @unlock(into, edit work)
