@@ -88,6 +88,9 @@ pub fn Node.receive(edit self, take message: Message) -> Step {
 
     room = @room()
     @handle(next, edit work)
+
+    // Stating this here keeps the proof quick, since the rest of the step moves no record.
+    prove conserves(old @shelf, came, @shelf, work.cargo())
     if @room() > room { @announce_room(edit work) }
 
     // The node's own mergers come first, since they change which group is next to leave.
