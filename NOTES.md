@@ -32,7 +32,7 @@ None.
 - Only the records that have arrived make a node hand groups over, not those on their way to it.
 - A node hands over one group at a time. If the next is in a merger, the node waits for that to end.
   It also waits for a node that's down to answer, and doesn't skip it.
-- A group stays if, by the time that a home is found, its node fits or it's no longer the next to go.
+- A group stays if, by the time a home is found, its node fits or it's no longer the next to go.
 - A node's room is judged when it's asked. If several want the same room, the first to ask gets it.
   If all refuse a group, but one has reported room since, they're all asked again.
 - A node is in service until its `drain` reaches it. A group that it accepted before then still

@@ -375,7 +375,8 @@ test "the trace tells of a resize, which waits for a node that's down" with scen
 
 test "the trace tells of a drain, and of a merger that passes over the drained node"
     with scenarios {
-  input = "node a 2\nnode b 1\nnode c 0\nadd p a x\nadd q a x\nadd r b\nsettle\ncorrect r x\nwait 4\ndrain a"
+  input = "node a 2\nnode b 1\nnode c 0\nadd p a x\nadd q a x\nadd r b\nsettle\n"
+    + "correct r x\nwait 4\ndrain a"
   with_tool(() => {
     expect story(input)[5..12] == [
       "a has no room for 1 record",

@@ -36,7 +36,7 @@ timeout 60 "$PROGRAM" run drain.txt > report.txt
 grep -qE '^n1 +16000 +14000  over capacity$' report.txt
 grep -q '^Traveled: 100,000 records, making 100,000 trips in 100,000 parcels$' report.txt
 
-# Eight nodes are overfilled with single records, and then a spare arrives that has just enough room.
+# Eight nodes are overfilled with single records, and then a spare arrives with just enough room.
 awk 'BEGIN {
   for (n = 0; n < 8; n++) print "node n" n, 10000
   print "node spare 0"
