@@ -1,22 +1,26 @@
 # Notes
 
 ## Open questions about the spec
-None.
+- Should `move` take a record's whole group along? The ticket only speaks of the record, but moving
+  it alone would break rule 1. So the group goes too, in the one parcel, and the move is turned down
+  unless the node has room for all of it. To move one edition alone, first `correct` its links away.
 
 ## Rules that must always hold
 1. Once work settles, two records are in one group exactly when a chain of current identifiers
    connects them, and each group is on one node.
 2. In a merger, the smaller group moves, unless the larger one's node lacks room.
 3. No record is ever lost or listed twice. At every moment it's on one node, or in one saved message
-   that's on its way to one. Making room and draining never divide a group.
+   that's on its way to one. Making room, draining and a `move` never divide a group.
 4. A cataloger's latest correction wins, in whatever order the corrections arrive. So does a node's
    last `resize`.
 5. Apart from a `resize`, a node goes over its capacity only for records that every node has
-   refused.
+   refused, and so never for a `move`.
 6. Work settles. Overlapping mergers never wait for each other forever, and groups don't keep
    moving.
 7. Once work settles, no node that's over capacity holds a group that another node has room for.
 8. Once work settles, a drained node holds no records.
+9. A `move` that overlaps nothing else brings its record to the node that it names, if that has room
+   for the record's group, whatever the faults.
 
 ## Other rules
 - If the larger group's node lacks room for a merger, the larger moves to the smaller's node. If
@@ -35,6 +39,13 @@ None.
 - A group stays if, by the time a home is found, its node fits or it's no longer the next to go.
 - A node's room is judged when it's asked. If several want the same room, the first to ask gets it.
   If all refuse a group, but one has reported room since, they're all asked again.
+- A `move` waits for its group's merger or earlier move, and takes the group as it is by then. But
+  if it finds its record on the node that it names, it's over at once, even if the record is about
+  to leave.
+- While a `move` waits for a node that's down, its group's corrections and mergers wait too, as does
+  making room if that group is the next to go. Searches don't.
+- A `move` that a node has accepted still comes if a `resize` then shrinks the node, which makes
+  room as usual. A node that has been drained by the time that it's asked turns the move down.
 - A node is in service until its `drain` reaches it. A group that it accepted before then still
   comes, and is handed on.
 - A search during a merger finds the record's old group or its new one, never part of either.
