@@ -13,6 +13,9 @@ pub type Event =
   | split(sizes: List<Size>)
   | resized(capacity: Size)
   | drained
+  | accepted_move(RecordId, group_size: Size)
+  | refused_move(RecordId, group_size: Size)
+  | needless_move(RecordId)
   | crashed(ticks: Int)
 
 pub fn Event.describe(self, node_names: [Text]) -> Text {
@@ -27,6 +30,10 @@ pub fn Event.describe(self, node_names: [Text]) -> Text {
     :split(sizes) => "splits a group into {sizes.map(size => "{size}").join(" + ")}"
     :resized(capacity) => "is resized to hold {capacity.with_noun("record")}"
     :drained => "is drained, and leaves service"
+    :accepted_move(id, size) => "accepts the move of {id}, and sends for {size.with_noun("record")}"
+    :refused_move(id, size) =>
+      "turns down the move of {id}, as it has no room for {size.with_noun("record")}"
+    :needless_move(id) => "already has {id}, so there's nothing to move"
     :crashed(ticks) => "crashes, and is down for {ticks.with_noun("tick")}"
   }
 }

@@ -61,6 +61,10 @@ pub fn Lab.search(edit self, id: RecordId) {
   })
 }
 
+pub fn Lab.move(edit self, id: RecordId, to: NodeId) {
+  @mail.push(Letter { from: @nodes.size, to: @added_at[id], message: :about(id, :move(to)) })
+}
+
 pub fn Lab.resize(edit self, to: NodeId, capacity: Size) {
   @mail.push(Letter { from: @nodes.size, to, message: :resize(capacity) })
 }
@@ -71,8 +75,9 @@ pub fn Lab.drain(edit self, to: NodeId) {
 
 fn Lab.deliver(edit self, at: Int) {
   letter = @mail.remove(at)
-  sent_from = @mail.size
+  var sent_from = @mail.size
   next_to_leave = leaving_order(@nodes[letter.to]).first()
+  committed = @commitments(letter.to)
   step = @nodes[letter.to].receive(letter.message)
   for sent in step.sends {
     match sent.message {
@@ -85,6 +90,21 @@ fn Lab.deliver(edit self, at: Int) {
   if letter.message is :invite(side, _) and @mail[sent_from].message is not :decline(_, _) {
     expect @mail[sent_from].message.cargo().sorted() == next_to_leave
     expect next_to_leave?.size == side.size
+  }
+
+  // A move is accepted just if the record's whole group fits, and nothing else comes of asking.
+  if letter.message is :take_in(id, side) {
+    ids = @nodes[letter.from].shelf.ids_in(side.group)
+    expect ids.has(id) and ids.size == side.size
+    expect step.sends.size == 1 and step.sends[0].to == letter.from
+    if committed + ids.size <= @nodes[letter.to].capacity {
+      expect step.sends[0].message is :fetch(group, _) and group == side.group
+    } else {
+      expect step.sends[0].message == :release(side.group)
+    }
+
+    // A merger's rule about who moves doesn't apply to that answer.
+    sent_from += 1
   }
 
   @expect_each_record_once()

@@ -15,6 +15,7 @@ pub type Message =
   | invite(Side, Destination)     // Room has been set aside for the group that was offered.
   | decline(into: GroupId, Size)  // It isn't coming after all.
   | has_room                      // A node that refused the group could take it now.
+  | take_in(RecordId, Side)       // An operator wants this record here, and its group is locked.
   | fetch(GroupId, Destination)   // The host has set room aside for this group.
   | parcel(into: GroupId, List<Record>)
   | release(GroupId)        // The group stays as it is, and can be unlocked.
@@ -28,6 +29,7 @@ pub type Request =
   | link(Identifier, Sighting)  // That other record has this identifier too.
   | propose(Proposal)
   | search(reply_to: NodeId)
+  | move(to: NodeId)
 
 // A record, and a node where it has been.
 pub data Sighting { record: RecordId, node: NodeId }
@@ -48,7 +50,7 @@ pub fn Message.cargo(self) -> List<RecordId> {
     :admit(record, _) => [record.id]
     :parcel(_, records) => records.map(record => record.id)
     :about(_, _) | :notify(_, _) | :find_host(_, _) | :find_home(_, _) => []
-    :invite(_, _) | :decline(_, _) | :has_room => []
+    :invite(_, _) | :decline(_, _) | :has_room | :take_in(_, _) => []
     :fetch(_, _) | :release(_) | :resize(_) | :drain | :found(_) => []
   }
 }

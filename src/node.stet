@@ -9,7 +9,7 @@ import ./records { Identifier, Record, RecordId, copies_of, successors_of }
 import ./registry { Holders, Introduction, Notice, registrar_of }
 import ./shelf { GroupId, Shelf }
 
-part conservation, corrections, mergers, room
+part conservation, corrections, mergers, moves, room
 
 pub type Node {
   id: NodeId,
@@ -28,7 +28,7 @@ pub type Node {
   // The record that most recently brought each identifier here, though it may have left since.
   last_holders: Map<Identifier, RecordId> = Map(),
 
-  // A group takes part in one merger at a time. Requests that would change it wait their turn.
+  // A group takes part in one merger or move at a time. Requests that would change it wait.
   locked: Set<GroupId> = Set(),
   postponed: Map<GroupId, Deque<(RecordId, Request)>> = Map(),
 
@@ -132,6 +132,7 @@ fn Node.handle(edit self, message: Message, edit work: Work) {
     :invite(side, destination) => @answer_invitation(side, destination, edit work)
     :decline(into, size) => @stop_awaiting(into, size, edit work)
     :has_room => @forget_refusals()
+    :take_in(id, side) => @consider_move(id, side, edit work)
     :fetch(group, destination) => @ship(group, destination, edit work)
     :parcel(into, records) => @unpack(into, records, edit work)
     :release(group) => @unlock(group, edit work)
@@ -283,9 +284,12 @@ fn Node.route(edit self, id: RecordId, request: Request, edit work: Work) {
   match request {
     :search(reply_to) => @answer_search(id, group, reply_to, edit work)
     :propose(proposal) => @answer_proposal(id, group, proposal, edit work)
-    :correct(_) | :link(_, _) if @locked.has(group) => @postpone(group, id, request)
+    // This doesn't wait for a lock, or a queue of moves would all follow the record on every trip.
+    :move(to) if to == @id => work.note(:needless_move(id))
+    :correct(_) | :link(_, _) | :move(_) if @locked.has(group) => @postpone(group, id, request)
     :correct(record) => @correct(record, group, edit work)
     :link(identifier, other) => @follow_link(id, group, identifier, other, edit work)
+    :move(to) => @begin_move(id, group, to, edit work)
   }
 }
 

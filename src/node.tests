@@ -441,11 +441,89 @@ test "in every order: a search during a merger finds the old group or the new on
   expect lab.every_outcome() == ["{layout}; found a+b", "{layout}; found a+b+c+d+e"]
 }
 
+test "in every order: a move takes the record's whole group, if there's room for all of it" {
+  (capacity, layout) = each((5, " | a+b c+d+e"), (4, "a+b | c+d+e"), (3, "a+b | c+d+e"))
+  var lab = two_groups([2, capacity])
+  lab.move(each("a", "b"), 1)
+  expect lab.every_outcome() == [layout]
+}
+
+test "a move that was turned down isn't tried again when room appears" {
+  var lab = two_groups([2, 3])
+  lab.move("a", 1)
+  lab.settle()
+  lab.resize(1, 9)
+  expect lab.every_outcome() == ["a+b | c+d+e"]
+}
+
+test "a move to where the record is does nothing, even if the group is locked" {
+  var node = node_holding(["a", "b"], 2)
+  if each(false, true) { node.locked.add(node.shelf.groups()[0]) }
+  expect node.receive(:about("a", :move(0))) == Step { events: [:needless_move("a")] }
+  expect node.postponed.is_empty()
+}
+
+test "in every order: two moves don't both get a node's last free place" {
+  var lab = two_groups([2, 3, 4])
+  lab.move("a", 2)
+  lab.move("c", 2)
+  expect lab.every_outcome() == [" | c+d+e | a+b", "a+b |  | c+d+e"]
+}
+
+test "in every order: a second move of a group follows the first, or takes its place" {
+  (capacities, layout) = each(
+    ([2, 5, 2], " | c+d+e | a+b"),
+    ([2, 3, 2], " | c+d+e | a+b"),
+    ([2, 5, 1], " | a+b c+d+e | "),
+  )
+
+  var lab = two_groups(capacities.map(capacity => Size(capacity)))
+  lab.move("a", 1)
+  lab.move("b", 2)
+  expect lab.every_outcome() == [layout]
+}
+
+test "in every order: a move that overlaps a merger never overfills its node" {
+  capacity = each(2, 4, 5)
+  var lab = two_groups([2, 5, capacity])
+  lab.correct("c x y")
+  lab.move("a", 2)
+  outcomes = lab.every_outcome()
+  if capacity == 5 {
+    expect outcomes == [" |  | a+b+c+d+e", " | a+b+c+d+e | "]
+  } else {
+    expect outcomes == [" | a+b+c+d+e | "]
+  }
+}
+
+test "in every order: corrections and searches follow a record that's being moved" {
+  var lab = two_groups([2, 5])
+  lab.move("a", 1)
+  lab.correct("b")
+  lab.search("b")
+  expect lab.every_outcome() == [" | a b c+d+e; found a+b", " | a b c+d+e; found b"]
+}
+
+test "in every order: a node that's drained or shrunk during a move doesn't keep the group" {
+  var lab = two_groups([2, 3, 2])
+  lab.move("a", 2)
+  if each(false, true) { lab.drain(2) } else { lab.resize(2, 1) }
+  expect lab.every_outcome() == ["a+b | c+d+e | "]
+}
+
+test "in every order: a group that's on offer can still be moved by hand" {
+  var lab = two_groups([2, 5, 2])
+  lab.drain(0)
+  lab.move("a", 2)
+  expect lab.every_outcome() == [" | c+d+e | a+b"]
+}
+
 // The lab checks the rules after each delivery, and compares the settled groups with the model's.
 test "random catalogs keep the rules in random orders" (
   seed: u64,
   is_resized: Bool,
   is_drained: Bool,
+  is_moved: Bool,
 ) {
   var rng = random.new(seed)
   node_count = rng.between(1, 5)
@@ -464,6 +542,7 @@ test "random catalogs keep the rules in random orders" (
     at = rng.below(in_service.size)
     if is_resized and rng.chance(0.2) { lab.resize(in_service[at], rng.below(14)) }
     if is_drained and in_service.size > 1 and rng.chance(0.08) { lab.drain(in_service.remove(at)) }
+    if is_moved and rng.chance(0.4) { lab.move("r{rng.below(added)}", rng.below(node_count)) }
     if rng.chance(0.2) { lab.search("r{rng.below(added)}") }
     lab.deliver_at_random(rng.below(12), edit rng)
     if rng.chance(0.05) { lab.settle() }

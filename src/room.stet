@@ -29,7 +29,7 @@ fn Node.drain(edit self, edit work: Work) {
   @forget_refusals()
 }
 
-// If the next group is in a merger, none leaves yet. The merger may grow it, or take it away.
+// If the next group is in a merger or a move, none leaves yet. That may grow it, or take it away.
 fn Node.next_to_leave(edit self) -> Side? {
   claim identical(self, Node { ..old self, shelf: @shelf })
   claim identical(@shelf, (old @shelf).with_lineup_of(@shelf))
