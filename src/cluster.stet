@@ -109,6 +109,7 @@ pub fn Cluster.run<E>(edit self, actions: [Action], watch: fn(Cluster) fails E) 
       :add(record, via) => @submit(via, :admit(record, Round.starting_at(via, @nodes.size)))
       :correct(record, via) => @submit(via, :about(record.id, :correct(record)))
       :search(id, via) => @submit(via, :about(id, :search(@desk())))
+      :move(id, via, to) => @submit(via, :about(id, :move(to)))
       :resize(node, capacity) => @submit(node, :resize(capacity))
       :drain(node) => @submit(node, :drain)
       :crash(node, ticks) => {

@@ -309,6 +309,180 @@ test "a drained node is never the last resort for a new record" with scenarios {
   })
 }
 
+test "a record is moved by hand, and is found in its new home" with scenarios {
+  with_tool(() => {
+    expect brief("""
+      node a 2
+      node b 2
+      add x a isbn:1
+      add y a isbn:2
+      settle
+      move x b
+      settle
+      search x
+      """)
+      == """
+        Search  Answered by  Result
+        x       b            x
+
+        Home  Size  Group
+        a        1  y
+        b        1  x
+
+        Node  Records  Capacity
+        a           1         2
+        b           1         2
+
+        Traveled: 1 record, making 1 trip in 1 parcel
+        """
+  })
+}
+
+test "a move does nothing if the record is already there, or the node is full" with scenarios {
+  with_tool(() => {
+    expect brief("""
+      node a 2
+      node b 1
+      add x a
+      add y b
+      settle
+      move x a
+      move y b
+      settle
+      move x b
+      settle
+      resize b 2
+      """)
+      == """
+        Home  Size  Group
+        a        1  x
+        b        1  y
+
+        Node  Records  Capacity
+        a           1         2
+        b           1         2
+
+        Traveled: 0 records, making 0 trips in 0 parcels
+        """
+  })
+}
+
+test "an overfull node uses the room that a move leaves behind" with scenarios {
+  with_tool(() => {
+    expect brief(
+      """
+        node a 3
+        node b 3
+        node c 1
+        add h1 a isbn:1
+        add h2 a isbn:1
+        add h3 a isbn:1
+        add x b
+        settle
+        resize a 2
+        settle
+        move x c
+        """,
+      rough,
+    ) == """
+      Home  Size  Group
+      b        3  h1 h2 h3
+      c        1  x
+
+      Node  Records  Capacity
+      a           0         2
+      b           3         3
+      c           1         1
+
+      Traveled: 4 records, making 4 trips in 2 parcels
+      """
+  })
+}
+
+test "a move finds a record that was passed on, through a crash" with scenarios {
+  with_tool(() => {
+    expect brief(
+      """
+        node a 0
+        node b 1
+        node c 1
+        add x a
+        move x c
+        crash c 200
+        correct x isbn:9
+        settle
+        search x
+        settle
+        move x b
+        settle
+        search x
+        """,
+      rough,
+    ) == """
+      Search  Answered by  Result
+      x       c            x
+      x       b            x
+
+      Home  Size  Group
+      b        1  x
+
+      Node  Records  Capacity
+      a           0         0
+      b           1         1
+      c           0         1
+
+      Traveled: 1 record, making 2 trips in 2 parcels
+      """
+  })
+}
+
+test "a moved record isn't pinned against a merger or a drain" with scenarios {
+  with_tool(() => {
+    expect brief("""
+      node a 4
+      node b 4
+      node c 4
+      add h1 a isbn:1
+      add h2 a isbn:1
+      add y a
+      add x b
+      settle
+      move x c
+      move y c
+      settle
+      correct x isbn:1
+      settle
+      drain c
+      """)
+      == """
+        Home  Size  Group
+        a        3  h1 h2 x
+        a        1  y
+
+        Node  Records  Capacity
+        a           4         4
+        b           0         4
+        c           0         0  drained
+
+        Traveled: 2 records, making 4 trips in 4 parcels
+        """
+  })
+}
+
+test "refuses a move of a record that hasn't been added, or to a node that's unknown or drained"
+    with scenarios {
+  (lines, complaint) = each(
+    ("move x b\nadd x a", `line 3: no record "x" has been added`),
+    ("add x a\nmove x c", `line 4: there's no node "c"`),
+    ("add x a\ndrain b\nmove x b", `line 5: node "b" is already drained`),
+  )
+
+  with_tool(() => {
+    expect run_command("run - --brief", input: "node a 2\nnode b 2\n{lines}\n")
+      == CommandResult { exit_code: 2, stderr: "editions: {complaint}\n" }
+  })
+}
+
 test "refuses bad input" with scenarios {
   with_tool(() => {
     expect run_command("run -", input: "node a 1\nadd r b")
@@ -386,6 +560,20 @@ test "the trace tells of a drain, and of a merger that passes over the drained n
       "a has no room for 1 record",
       "a ships p q to b",
       "b unpacks 2 records, making a group of 3",
+    ]
+  })
+}
+
+test "the trace tells how each move ends" with scenarios {
+  input =
+    "node a 2\nnode b 1\nnode c 2\nadd p a x\nadd q a x\nsettle\n" + "move p a\nmove p b\nmove q c"
+  with_tool(() => {
+    expect story(input)[3..] == [
+      "a already has p, so there's nothing to move",
+      "b turns down the move of p, as it has no room for 2 records",
+      "c accepts the move of q, and sends for 2 records",
+      "a ships p q to c",
+      "c unpacks 2 records, making a group of 2",
     ]
   })
 }

@@ -12,6 +12,7 @@ pub type Action =
   | add(Record, via: NodeId)
   | correct(Record, via: NodeId)
   | search(RecordId, via: NodeId)
+  | move(RecordId, via: NodeId, to: NodeId)
   | resize(NodeId, capacity: Size)
   | drain(NodeId)
   | crash(NodeId, ticks: u32)
@@ -50,6 +51,7 @@ table Keyword | usage: Str {
   settle      | "settle"
   resize      | "resize NODE CAPACITY"
   drain       | "drain NODE"
+  move        | "move RECORD NODE"
 }
 
 fn Parser.read_line(edit self, line: Str) {
@@ -65,6 +67,7 @@ fn Parser.read_line(edit self, line: Str) {
     (:add, [id, node, ..]) => @add(id, @node_named(node), words[3..])
     (:correct, [id, ..]) => @correct(id, words[2..])
     (:search, [id]) => @actions.push(:search(id, @record_named(id).via))
+    (:move, [id, node]) => @actions.push(:move(id, @record_named(id).via, @node_in_service(node)))
     (:resize, [node, capacity]) => @resize(node, parse_number(capacity))
     (:drain, [node]) => @drain(node)
     (:crash, [node, ticks]) => @actions.push(:crash(@node_named(node), parse_number(ticks)))

@@ -9,6 +9,7 @@ test "reads each kind of line, and skips comments" {
     crash west 7
     wait 20
     correct emma
+    move emma east
     resize east 4294967295
     drain west
     settle
@@ -22,6 +23,7 @@ test "reads each kind of line, and skips comments" {
     :crash(1, 7),
     :wait(20),
     :correct(Record { id: "emma", identifiers: [], version: 2 }, 1),
+    :move("emma", 1, 0),
     :resize(0, 4294967295),
     :drain(1),
     :settle,
@@ -60,6 +62,17 @@ test complaint_after_draining {
   "resize b 0" => "none"
   "add r a"    => "none"
   "crash a 1"  => "none"
+}
+
+fn complaint_about_moving(line: Str) -> Text { complaint_after_draining("add r a\n{line}") }
+
+test complaint_about_moving {
+  "move r"     => "line 5: expected move RECORD NODE"
+  "move r b b" => "line 5: expected move RECORD NODE"
+  "move s b"   => `line 5: no record "s" has been added`
+  "move r c"   => `line 5: there's no node "c"`
+  "move r a"   => `line 5: node "a" is already drained`
+  "move r b"   => "none"
 }
 
 expect complaint("node a 1\ndrain a") == `line 2: node "a" is the last one in service`
