@@ -9,6 +9,7 @@ fn random_scenario(seed: Int) -> Scenario {
   node_count = rng.between(1, 4)
   identifier_count = rng.between(2, 10)
   has_operator = rng.chance(0.7)
+  has_mover = rng.chance(0.5)
   var in_service = List.filled_by(node_count, node => "n{node}")
   for node in 0..node_count { text += "node n{node} {rng.below(12)}\n" }
   for _ in 0..20 {
@@ -24,6 +25,10 @@ fn random_scenario(seed: Int) -> Scenario {
     if has_operator and rng.chance(0.2) { text += "resize {in_service[at]} {rng.below(9)}\n" }
     if has_operator and in_service.size > 1 and rng.chance(0.08) {
       text += "drain {in_service.remove(at)}\n"
+    }
+
+    if has_mover and rng.chance(0.3) {
+      text += "move r{rng.below(added)} {in_service[rng.below(in_service.size)]}\n"
     }
 
     if rng.chance(0.3) { text += "search r{rng.below(added)}\n" }
@@ -71,7 +76,12 @@ test "whatever goes wrong, each record is always in one place, and the groups en
   plan = random_scenario(seed)
   latest = latest_records(plan.actions)
   var cluster = Cluster(plan.nodes, Faults { loss, repeats, max_delay, crashes }, seed), added = 0
+  var moves_ended = 0
   cluster.run(plan.actions, state => {
+    moves_ended += state.news.count(((_, event)) => {
+      event is :accepted_move(_, _) | :refused_move(_, _) | :needless_move(_)
+    })
+
     census = state.census()
     expect census.size >= added
     added = census.size
@@ -93,6 +103,9 @@ test "whatever goes wrong, each record is always in one place, and the groups en
 
   expect cluster.nodes.map(node => node.capacity) == capacities
 
+  // No move is dropped, or tried twice.
+  expect moves_ended == plan.actions.count(action => action is :move(_, _, _))
+
   expect cluster.answers.size == plan.actions.count(action => action is :search(_, _))
   for found in cluster.answers {
     expect found.editions.has(found.record) and Set.of(found.editions).size == found.editions.size
@@ -106,8 +119,9 @@ test "whatever goes wrong, groups leave in the model's order, for the model's ho
   repeats: Percent,
   max_delay: Delay,
   crashes: Percent,
+  has_mover: Bool,
 ) {
-  var rng = random.new(seed), text = "", moves = 0
+  var rng = random.new(seed), text = "", moves = 0, added = List<RecordId>()
   var places = List.filled(rng.between(2, 5), model.Place { capacity: 99 })
   for node in 0..places.size { text += "node n{node} 99\n" }
   giver = rng.below(places.size)
@@ -116,6 +130,7 @@ test "whatever goes wrong, groups leave in the model's order, for the model's ho
     ids = List.filled_by(rng.between(1, 4), edition => "r{rng.below(20)}-{work}-{edition}")
     for id in ids { text += "add {id} n{node} w{work}\n" }
     places[node].groups.push(ids)
+    added.extend(ids)
   }
 
   for node, edit place in places {
@@ -129,6 +144,12 @@ test "whatever goes wrong, groups leave in the model's order, for the model's ho
     places[node].capacity = if node == giver { rng.between(0, count) } else { count + rng.below(6) }
     text += "settle\nresize n{node} {places[node].capacity}\n"
     moves += model.hand_over(edit places, giver, is_drained: false)
+    while has_mover and rng.chance(0.6) {
+      (id, to) = (added[rng.below(added.size)], rng.below(places.size))
+      text += "settle\nmove {id} n{to}\n"
+      if model.move_by_hand(edit places, id, to) { moves += 1 }
+      moves += model.hand_over(edit places, giver, is_drained: false)
+    }
   }
 
   if rng.chance(0.5) {
@@ -207,6 +228,22 @@ test "a merger finishes, whenever either node crashes" {
   var cluster = Cluster(plan.nodes, Faults {}, 1)
   cluster.run(plan.actions, _ => {})
   expect cluster.groups().size == 1 and cluster.nodes[0].shelf.record_count() == 3
+}
+
+test "a move finishes, whenever either node crashes" {
+  cluster = settle("""
+    node a 2
+    node b 2
+    add p a x
+    add q a x
+    settle
+    move q b
+    wait {each(0..6)}
+    crash {each("a", "b")} 100
+    """)
+
+  expect cluster.nodes.map(node => node.shelf.record_count()) == [0, 2]
+  expect cluster.totals.parcels == 1 and cluster.is_idle()
 }
 
 test "a drained node asks again before its last resort, if room has appeared meanwhile" {

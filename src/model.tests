@@ -52,3 +52,13 @@ pub fn hand_over(edit places: List<Place>, from: Int, is_drained: Bool) -> Int {
 
   moves
 }
+
+// Brings the group that has this record to the node at `to`, and returns whether it traveled.
+pub fn move_by_hand(edit places: List<Place>, id: Text, to: Int) -> Bool {
+  from = places.find_where(place => place.groups.any(group => group.has(id))) else panic("no {id}")
+  group = places[from].groups.filter(each => each.has(id))[0]
+  if from == to or places[to].count() + group.size > places[to].capacity { return false }
+  places[from].groups.retain(each => each != group)
+  places[to].groups.push(group)
+  true
+}

@@ -54,3 +54,24 @@ awk 'BEGIN {
 }' > growing.txt
 timeout 60 "$PROGRAM" run growing.txt > report.txt
 grep -qE '^a +100000 +1  over capacity$' report.txt
+
+# 100,000 records are all moved at once, to a node with room for 60,000.
+awk 'BEGIN {
+  print "node a 100000\nnode b 60000"
+  for (r = 0; r < 100000; r++) print "add r" r, "a"
+  print "settle"
+  for (r = 0; r < 100000; r++) print "move r" r, "b"
+}' > moves.txt
+timeout 60 "$PROGRAM" run moves.txt > report.txt
+grep -qE '^b +60000 +60000$' report.txt
+grep -q '^Traveled: 60,000 records, making 60,000 trips in 60,000 parcels$' report.txt
+
+# 50,000 moves pull one group among eight nodes at once, and mustn't all chase it on every trip.
+awk 'BEGIN {
+  for (n = 0; n < 8; n++) print "node n" n, 1000
+  for (r = 0; r < 1000; r++) print "add r" r, "n0", "x"
+  print "settle"
+  for (m = 0; m < 50000; m++) print "move r" m % 1000, "n" m % 8
+}' > tug.txt
+timeout 60 "$PROGRAM" run tug.txt > report.txt
+test "$(grep -cE '^n[0-7] +1000  r0 ' report.txt)" = 1
