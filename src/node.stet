@@ -273,6 +273,17 @@ fn Node.route(edit self, id: RecordId, request: Request, edit work: Work) {
     }
   }
 
+  // Nor is a move, unless its record is already where it's wanted. Then nothing happens.
+  claim if request is :move(to) {
+    match (old @shelf).group_of(id) {
+      none => @forwarding.get(id) is some(next)
+        and work.has_sent(old work, @id, [Envelope { to: next, message: :about(id, request) }])
+      some(_) if to == @id => identical(self, old self) and work.has_sent(old work, @id, [])
+      some(group) if (old @locked).has(group) => @has_postponed(old self, group, id, request)
+      some(group) => @has_begun_move(work, old work, id, group, to)
+    }
+  }
+
   // No request is answered inside another, so the stack doesn't grow with the number that wait.
   claim Node.route never called
 
