@@ -49,3 +49,50 @@ the same timing.
    `generate --records 100000` keeps the default of 6 works, and its scenario runs for a minute.
 
 One slip of wording: `--trace` says "as x is in another merger" when x is really waiting on a move.
+
+## 2027-01-09, a second look at the same code (76b9f57)
+
+**No bug found.**
+
+### What was tried
+All of it went through the built program, in places that the review above doesn't list.
+- 40,000 random scenarios on 2 to 40 nodes, under faults. A separate script checked the groups and
+  the searches' answers. After a `settle`, an answer was exactly the group. Where links were only
+  ever added, one in mid-work lay between the last settled group and the next.
+- Half of those had no `move`, and were also run on the build from before the ticket (19594cc). The
+  reports and traces were the same, byte for byte.
+- 1,500 outputs of `generate`: each work ended as one group, and no node over its default capacity.
+- Files: links, a pipe, a name that isn't UTF-8, closed input and a full disk. Text: Unicode spaces
+  and line breaks, invisible characters, quotes, `#`, and other ways to write a number.
+- About 70 large scenarios: bulk loads on full and overfull clusters, chains of 100,000 links,
+  10,000 nodes, draining 99 nodes in turn, a long outage, and large parcels at 99% loss. README.md's
+  times held for draining, for adding 100,000 records and for moving a million.
+
+### For the owner to decide
+These were all seen, and are numbered on from the list above. The inputs are written in the same
+way, and take the same options unless they give their own.
+
+8. **Searches are listed in the order that their answers arrive, so a stale one can come last.**
+   `node a 9; node b 9; add x a i; add y b j; add z b j; settle; search x; wait 10; correct x j;
+   wait 50; search x`, with just `--seed 112 --loss 40`, lists `x y z` and then `x`. That reads as
+   if the group had split. No row says which line it answers, and neither README.md nor NOTES.md
+   gives the order. A `settle` after each search keeps them in order.
+9. **A record always depends on the node that it was added at,** even after a `move` and a `drain`.
+   In `node a 9; node b 9; add x a; settle; move x b; settle; drain a; settle; crash a 100000;
+   correct x i`, the correction takes 100,000 ticks, though x is on b and b is up. Searches take the
+   same road, so moving a much-searched title to the fastest machine, as the ticket suggests, only
+   adds a hop. README.md says that requests follow a record, but not what that costs.
+10. **When one line joins three groups, the largest can be the one that moves,** though its node has
+    room for all. `node a 9; node b 9; node c 9; add x1 a i; add x2 a i; add x3 a i; add y1 b j;
+    add y2 b j; add z1 c k; add z2 c k; settle; correct z1 k j i` ends on b, after 5 trips. Written
+    `k i j`, it ends on a, after 4. This follows from "groups merge two at a time" in NOTES.md.
+11. **Bulk corrections are slow within the group size that NOTES.md expects,** even if nothing
+    splits. Take 100,000 records in groups of 2,000, and replace one identifier on each, which no
+    other record has. That takes 65 seconds, against 2 in groups of 20. README.md gives the cause,
+    but only warns of "one huge group".
+12. **An identifier with a space in it links unrelated records, without a warning.**
+    `node a 9; add x a OCLC #1; add y a OCLC #2` makes one group, since both hold `OCLC` and the
+    numbers are comments. Quotes don't help: `"OCLC 1"` and `"OCLC 2"` share the word `"OCLC`.
+    README.md names the comments, but doesn't say that an identifier has to be one word.
+
+A form feed counts as a space, just as the carriage return does in point 5.
