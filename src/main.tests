@@ -483,6 +483,37 @@ test "refuses a move of a record that hasn't been added, or to a node that's unk
   })
 }
 
+test "refuses an identifier that's written as two words" with scenarios {
+  (lines, number, word) = each(
+    ("add x a OCLC #1\nadd y a OCLC #2", 2, "#1"),
+    ("add x a \"OCLC 1\"\nadd y a \"OCLC 2\"", 2, "\"OCLC"),
+    ("add x a oclc:1\ncorrect x \"OCLC 1\"", 3, "\"OCLC"),
+  )
+
+  complaint = "an identifier is one word, such as oclc:1, so {word} isn't allowed here"
+  with_tool(() => {
+    expect run_command("run - --brief", input: "node a 9\n{lines}\n")
+      == CommandResult { exit_code: 2, stderr: "editions: line {number}: {complaint}\n" }
+  })
+}
+
+test "other comments may hold any words, and an identifier may have a # inside it" with scenarios {
+  input = "#1 spare\r\nnode a 9 #2\r\nadd x a call#2 # 1 \"OCLC 1\" #3\r\n"
+    + "add y a call#2 #note\r\nadd z a call#3\r\n"
+  with_tool(() => {
+    expect brief(input) == """
+      Home  Size  Group
+      a        2  x y
+      a        1  z
+
+      Node  Records  Capacity
+      a           3         9
+
+      Traveled: 0 records, making 0 trips in 0 parcels
+      """
+  })
+}
+
 test "refuses bad input" with scenarios {
   with_tool(() => {
     expect run_command("run -", input: "node a 1\nadd r b")
