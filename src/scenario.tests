@@ -77,3 +77,53 @@ test complaint_about_moving {
 
 expect complaint("node a 1\ndrain a") == `line 2: node "a" is the last one in service`
 expect complaint("burn r").starts_with(`line 1: "burn" isn't one of node, add, `)
+
+// The identifiers that an `add` or a `correct` line gives its record, or none if it's refused.
+fn identifiers_read(line: Str) -> List<Identifier>? {
+  scenario = parse("node a 1\nadd r a\n{line}") catch e {
+    expect e.message.starts_with("line 3: an identifier is one word")
+    return none
+  }
+
+  :add(record, _) | :correct(record, _) = scenario.actions[1] else panic("{line} has no record")
+  record.identifiers
+}
+
+test "an identifier is read whole or refused, and is never cut short" (number: u32) {
+  start = each("add s a", "correct r")
+  (before, after) = (each("", "isbn:1"), each("", "lccn:2"))
+  (identifier, is_allowed) = each(
+    ("oclc:{number}", true),
+    ("call#{number}", true),
+    ("{number}\"", true),
+    ("OCLC #{number}", false),
+    ("OCLC\t#{number}b", false),
+    ("#{number}", false),
+    ("\"OCLC {number}\"", false),
+    ("\"OCLC # {number}\"", false),
+    ("\" {number}\"", false),
+  )
+
+  written = [before, identifier, after].filter(each => not each.is_empty()).map(each => "{each}")
+  read = identifiers_read("{start} {written.join(" ")}{each("", " # note")}")
+  expect read == if is_allowed { written } else { none }
+}
+
+table Mark | text: Str {
+  letter   | "n"
+  digit    | "7"
+  hash     | "#"
+  quote    | "\""
+  space    | " "
+}
+
+test "a comment changes nothing, unless it could be the number of an identifier" (marks: List<Mark>) {
+  line = each("", "node b 1", "add s a i", "correct r", "search r", "move r a", "wait 1")
+  start = if line.starts_with("node") { "node a 1" } else { "node a 1\nadd r a" }
+  comment = marks.map(mark => mark.text).join("")
+  if line is "add s a i" | "correct r" and marks.first() == :digit {
+    expect identifiers_read("{line} #{comment}") is none
+  } else {
+    expect parse("{start}\n{line} #{comment}") == parse("{start}\n{line}")
+  }
+}
