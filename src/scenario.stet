@@ -80,15 +80,27 @@ fn Parser.read_line(edit self, line: Str) {
 fn words_before_comment(line: Str) -> List<Text> {
   var words = List<Text>()
   for word in line.words() {
-    if word.starts_with("#") { break }
+    is_fragment = looks_like_part_of_identifier(word) and words.first() is some("add" | "correct")
+    if word.starts_with("#") and not is_fragment { break }
     if word.chars.any(char => char.is_unsafe_to_print()) {
       fail Invalid { message: "a word has a control character in it" }
+    }
+
+    if is_fragment {
+      fail Invalid {
+        message: "an identifier is one word, such as oclc:1, so {word} isn't allowed here",
+      }
     }
 
     words.push(word)
   }
 
   words
+}
+
+// As in `"OCLC 1"` or `OCLC #1`. What's left of those would link unrelated records.
+fn looks_like_part_of_identifier(word: Str) -> Bool {
+  word.bytes is ['"', ..] | ['#', '0'..='9', ..]
 }
 
 fn parse_number(word: Str) -> u32 {

@@ -117,7 +117,9 @@ table Mark | text: Str {
   space    | " "
 }
 
-test "a comment changes nothing, unless it could be the number of an identifier" (marks: List<Mark>) {
+test "a comment changes nothing, unless it could be the number of an identifier" (
+  marks: List<Mark>,
+) {
   line = each("", "node b 1", "add s a i", "correct r", "search r", "move r a", "wait 1")
   start = if line.starts_with("node") { "node a 1" } else { "node a 1\nadd r a" }
   comment = marks.map(mark => mark.text).join("")
