@@ -514,6 +514,19 @@ test "other comments may hold any words, and an identifier may have a # inside i
   })
 }
 
+test "refuses a file with mixed line endings" with scenarios {
+  (input, number) = each(
+    ("node a 9\nadd x a i\radd y a j\r", 2),
+    ("node a 9\nadd x a i\n# page two\u{c}add y a j\n", 3),
+  )
+
+  complaint = "a line can only end with a line feed, or a carriage return and a line feed"
+  with_tool(() => {
+    expect run_command("run - --brief", input: input)
+      == CommandResult { exit_code: 2, stderr: "editions: line {number}: {complaint}\n" }
+  })
+}
+
 test "refuses bad input" with scenarios {
   with_tool(() => {
     expect run_command("run -", input: "node a 1\nadd r b")
