@@ -129,3 +129,37 @@ test "a comment changes nothing, unless it could be the number of an identifier"
     expect parse("{start}\n{line} #{comment}") == parse("{start}\n{line}")
   }
 }
+
+table Ending          | text: Str  | is_allowed: Bool {
+  line_feed           | "\n"       | true
+  return_and_feed     | "\r\n"     | true
+  carriage_return     | "\r"       | false
+  two_returns         | "\r\r\n"   | false
+  form_feed           | "\u{c}"    | false
+  vertical_tab        | "\u{b}"    | false
+  next_line           | "\u{85}"   | false
+  line_separator      | "\u{2028}" | false
+  paragraph_separator | "\u{2029}" | false
+}
+
+table Line    | text: Str             | instructions: Int {
+  blank       | " "                   | 0
+  comment     | "# été \u{2026}"      | 0
+  instruction | "correct r i"         | 1
+  both        | "correct r i\t# note" | 1
+}
+
+test "every instruction is read, or else the first odd line break is reported" (
+  lines: List<(Line, Ending)>,
+  last: Line?,
+) {
+  text = "node a 1\r\nadd r a\n"
+    + lines.map(((line, ending)) => "{line.text}{ending.text}").join("")
+    + (last?.text else "")
+  if lines.find_where(((_, ending)) => not ending.is_allowed) is some(at) {
+    expect complaint(text).starts_with("line {3 + at}: a line can only end with a line feed")
+  } else {
+    expect parse(text).actions.size
+      == 1 + lines.sum(((line, _)) => line.instructions) + (last?.instructions else 0)
+  }
+}
