@@ -21,6 +21,7 @@
 8. Once work settles, a drained node holds no records.
 9. A `move` that overlaps nothing else brings its record to the node that it names, if that has room
    for the record's group, whatever the faults.
+10. No instruction is ever lost to a line break without a warning.
 
 ## Other rules
 - If the larger group's node lacks room for a merger, the larger moves to the smaller's node. If

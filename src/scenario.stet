@@ -55,6 +55,13 @@ table Keyword | usage: Str {
 }
 
 fn Parser.read_line(edit self, line: Str) {
+  // This covers comments too, where a break would hide the next instruction.
+  if line.chars.any(is_line_break) {
+    fail Invalid {
+      message: "a line can only end with a line feed, or a carriage return and a line feed",
+    }
+  }
+
   words = words_before_comment(line)
   first = words.first() else return
   keyword = Keyword.from_name(first) else {
@@ -75,6 +82,10 @@ fn Parser.read_line(edit self, line: Str) {
     (:settle, []) => @actions.push(:settle)
     else => fail Invalid { message: "expected {keyword.usage}" }
   }
+}
+
+fn is_line_break(char: Char) -> Bool {
+  char is '\n' | '\r' | '\u{b}' | '\u{c}' | '\u{85}' | '\u{2028}' | '\u{2029}'
 }
 
 fn words_before_comment(line: Str) -> List<Text> {
