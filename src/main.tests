@@ -469,6 +469,71 @@ test "a moved record isn't pinned against a merger or a drain" with scenarios {
   })
 }
 
+test "a move can be taken back while it waits for a node that's down" with scenarios {
+  with_tool(() => {
+    expect brief("""
+      node a 2
+      node b 2
+      add x a
+      settle
+      crash b 1000
+      move x b
+      wait 500
+      move x a
+      """)
+      == """
+        Home  Size  Group
+        a        1  x
+
+        Node  Records  Capacity
+        a           1         2
+        b           0         2
+
+        Traveled: 1 record, making 2 trips in 2 parcels
+        """
+  })
+}
+
+test "a later move is judged after one that has begun, and may be turned down" with scenarios {
+  with_tool(() => {
+    expect brief(
+      """
+        node a 2
+        node b 2
+        node c 1
+        add x a i
+        add y a i
+        settle
+        crash b 5000
+        move x b
+        wait 2000
+        move x a
+        settle
+        search y
+        settle
+        crash b 5000
+        move y b
+        wait 2000
+        move y c
+        """,
+      rough,
+    ) == """
+      Search  Answered by  Result
+      y       a            x y
+
+      Home  Size  Group
+      b        2  x y
+
+      Node  Records  Capacity
+      a           0         2
+      b           2         2
+      c           0         1
+
+      Traveled: 2 records, making 6 trips in 3 parcels
+      """
+  })
+}
+
 test "refuses a move of a record that hasn't been added, or to a node that's unknown or drained"
     with scenarios {
   (lines, complaint) = each(
