@@ -172,6 +172,76 @@ test "whatever goes wrong, groups leave in the model's order, for the model's ho
   expect cluster.totals.parcels == moves
 }
 
+// A few records are pulled about by overlapping moves. No two moves of a record name the same
+// node, so the node that judges a move tells which one it is.
+fn tug_of_war(seed: Int, has_links: Bool, capacities: [Size]) -> Scenario {
+  var rng = random.new(seed), text = ""
+  for node, capacity in capacities { text += "node n{node} {capacity}\n" }
+  var targets = List.filled(rng.between(1, 3), List.filled_by(capacities.size, node => node))
+  for record, edit nodes in targets {
+    rng.shuffle(edit nodes)
+    text += "add r{record} n{rng.below(capacities.size)}\n"
+  }
+
+  for _ in 0..12 {
+    record = rng.below(targets.size)
+    if targets[record].pop() is some(node) { text += "move r{record} n{node}\n" }
+    if has_links and rng.chance(0.4) { text += "correct r{record} i{rng.below(2)}\n" }
+    if rng.chance(0.2) {
+      text += "crash n{rng.below(capacities.size)} {rng.below(300)}\n"
+    }
+
+    if rng.chance(0.5) { text += "wait {rng.below(60)}\n" }
+  }
+
+  scenario.parse(text)
+}
+
+// The nodes that each record's moves name, in the order of their lines.
+fn move_targets(actions: [Action]) -> Map<RecordId, List<NodeId>> {
+  var targets = Map<RecordId, List<NodeId>>()
+  for action in actions {
+    if action is :move(id, _, to) { targets.get_or_insert(id, []).push(to) }
+  }
+
+  targets
+}
+
+test "whatever goes wrong, a record's moves take effect in order, and its latest always does" (
+  seed: Int,
+  loss: Rate,
+  repeats: Percent,
+  max_delay: Delay,
+  crashes: Percent,
+  has_links: Bool,
+  is_full: [Bool; 5],
+) {
+  plan = tug_of_war(seed, has_links, is_full.map(full => if full { Size(0) } else { 9 }))
+  var to_come = move_targets(plan.actions), under_way = Set<RecordId>()
+  var cluster = Cluster(plan.nodes, Faults { loss, repeats, max_delay, crashes }, seed)
+  cluster.run(
+    plan.actions,
+    state => for (node, event) in state.news {
+      if event is :accepted_move(id, _) | :refused_move(id, _) | :needless_move(id) {
+        // A move that has begun finishes first. Those that this one has overtaken are too late now.
+        expect not under_way.has(id) and to_come[id].has(node)
+        while to_come[id].remove(0) != node {}
+      }
+
+      if event is :accepted_move(id, _) { under_way.add(id) }
+      if event is :shipped(ids, _) { under_way.retain(id => not ids.has(id)) }
+    },
+  )
+
+  expect to_come.all((_, nodes) => nodes.is_empty()) and cluster.is_idle()
+
+  // Unless its group takes it elsewhere, a record ends where it was last sent, if there's room.
+  for id, nodes in move_targets(plan.actions) {
+    last = nodes[nodes.size - 1]
+    expect has_links or is_full[last] or cluster.nodes[last].shelf.record(id) is not none
+  }
+}
+
 test "the network really does lose, repeat and reorder packets, but only if it's told to" {
   plan = random_scenario(1)
   var rough = Cluster(plan.nodes, Faults { loss: 99, repeats: 50, max_delay: 9 }, 1)
