@@ -1,9 +1,7 @@
 # Notes
 
 ## Open questions about the spec
-- Should `move` take a record's whole group along? The ticket only speaks of the record, but moving
-  it alone would break rule 1. So the group goes too, in the one parcel, and the move is turned down
-  unless the node has room for all of it. To move one edition alone, first `correct` its links away.
+None.
 
 ## Rules that must always hold
 1. Once work settles, two records are in one group exactly when a chain of current identifiers
@@ -20,8 +18,9 @@
 7. Once work settles, no node that's over capacity holds a group that another node has room for.
 8. Once work settles, a drained node holds no records.
 9. A `move` that overlaps nothing else brings its record to the node that it names, if that has room
-   for the record's group, whatever the faults.
+   for the record's whole group, whatever the faults.
 10. No instruction is ever lost to a line break without a warning.
+11. A record's earlier `move` never takes effect after its later one, whatever the faults.
 
 ## Other rules
 - If the larger group's node lacks room for a merger, the larger moves to the smaller's node. If
@@ -41,8 +40,11 @@
 - A node's room is judged when it's asked. If several want the same room, the first to ask gets it.
   If all refuse a group, but one has reported room since, they're all asked again.
 - A `move` waits for its group's merger or earlier move, and takes the group as it is by then. But
-  if it finds its record on the node that it names, it's over at once, even if the record is about
-  to leave.
+  if it finds its record on the node that it names, it only waits for a move of that same record
+  that has begun. Otherwise it's over at once, even if the record is about to leave with its group.
+- A `move` has begun once it has locked its group. It's only dropped if a later move of its record
+  has begun first, or has found the record on the node that it names. It stays dropped even if the
+  later one is turned down.
 - While a `move` waits for a node that's down, its group's corrections and mergers wait too, as does
   making room if that group is the next to go. Searches don't.
 - A `move` that a node has accepted still comes if a `resize` then shrinks the node, which makes

@@ -109,7 +109,7 @@ pub fn Cluster.run<E>(edit self, actions: [Action], watch: fn(Cluster) fails E) 
       :add(record, via) => @submit(via, :admit(record, Round.starting_at(via, @nodes.size)))
       :correct(record, via) => @submit(via, :about(record.id, :correct(record)))
       :search(id, via) => @submit(via, :about(id, :search(@desk())))
-      :move(id, via, to) => @submit(via, :about(id, :move(to)))
+      :move(id, via, to, number) => @submit(via, :about(id, :move(to, number)))
       :resize(node, capacity) => @submit(node, :resize(capacity))
       :drain(node) => @submit(node, :drain)
       :crash(node, ticks) => {
@@ -236,15 +236,17 @@ fn Cluster.arrive(edit self, packet: Packet, serial: Int) {
 
   var wire = List<Packet>()
   due = @collect(packet, edit wire)
-  for at, message in due {
-    invariant (old self).has_gained(self, due[at..]) and @has_sent(wire)
+  spec messages = due
+  has_acted = not due.is_empty()
+  for at, message in take due {
+    invariant (old self).has_gained(self, messages[at..]) and @has_sent(wire)
 
     @deliver(packet.to, message, edit wire)
   }
 
   // A crash before a step is saved is like a lost packet. So crash at the awkward moment, when the
   // step has been saved and only some of its packets have left.
-  if packet.to != @desk() and not due.is_empty() and @happens(@faults.crashes) {
+  if packet.to != @desk() and has_acted and @happens(@faults.crashes) {
     @rng.shuffle(edit wire)
     wire.truncate(@rng.between(0, wire.size))
     outage = @rng.between(1, longest_outage * @longest_round_trip())
@@ -270,7 +272,7 @@ fn Cluster.crash(edit self, node: NodeId, ticks: Int) {
 
 fn Cluster.is_down(self, address: NodeId) -> Bool { @now < @machines[address].down_until }
 
-fn Cluster.deliver(edit self, to: NodeId, message: Message, edit wire: List<Packet>) {
+fn Cluster.deliver(edit self, to: NodeId, take message: Message, edit wire: List<Packet>) {
   proved require @has_sent(wire)
 
   claim @has_gained(old self, [message]) and @has_sent(wire)
@@ -280,17 +282,19 @@ fn Cluster.deliver(edit self, to: NodeId, message: Message, edit wire: List<Pack
     return
   }
 
-  if message is :parcel(_, records) {
+  if message is :parcel(_, records, _) {
     @totals.parcels += 1
     for record in records { @totals.trips.increment(record.id) }
   }
 
+  spec delivered = message
   step = @nodes[to].receive(message)
   for event in step.events { @news.push((to, event)) }
   spec stepped = self
-  proof step_is_counted(old @nodes, @nodes, to, message, step)
-  for at, sent in step.sends {
-    invariant @has_gained(stepped, step.sends[..at].map(each => each.message)) and @has_sent(wire)
+  proof step_is_counted(old @nodes, @nodes, to, delivered, step)
+  spec sends = step.sends
+  for at, sent in take step.sends {
+    invariant @has_gained(stepped, sends[..at].map(each => each.message)) and @has_sent(wire)
 
     @post(to, sent.to, sent.message, edit wire)
   }

@@ -79,7 +79,7 @@ test "whatever goes wrong, each record is always in one place, and the groups en
   var moves_ended = 0
   cluster.run(plan.actions, state => {
     moves_ended += state.news.count(((_, event)) => {
-      event is :accepted_move(_, _) | :refused_move(_, _) | :needless_move(_)
+      event is :accepted_move(_, _) | :refused_move(_, _) | :needless_move(_) | :dropped_move(_, _)
     })
 
     census = state.census()
@@ -103,8 +103,8 @@ test "whatever goes wrong, each record is always in one place, and the groups en
 
   expect cluster.nodes.map(node => node.capacity) == capacities
 
-  // No move is dropped, or tried twice.
-  expect moves_ended == plan.actions.count(action => action is :move(_, _, _))
+  // No move is dropped without a word, or tried twice.
+  expect moves_ended == plan.actions.count(action => action is :move(_, _, _, _))
 
   expect cluster.answers.size == plan.actions.count(action => action is :search(_, _))
   for found in cluster.answers {
@@ -201,7 +201,7 @@ fn tug_of_war(seed: Int, has_links: Bool, capacities: [Size]) -> Scenario {
 fn move_targets(actions: [Action]) -> Map<RecordId, List<NodeId>> {
   var targets = Map<RecordId, List<NodeId>>()
   for action in actions {
-    if action is :move(id, _, to) { targets.get_or_insert(id, []).push(to) }
+    if action is :move(id, _, to, _) { targets.get_or_insert(id, []).push(to) }
   }
 
   targets

@@ -16,6 +16,7 @@ pub type Event =
   | accepted_move(RecordId, group_size: Size)
   | refused_move(RecordId, group_size: Size)
   | needless_move(RecordId)
+  | dropped_move(RecordId, to: NodeId)
   | crashed(ticks: Int)
 
 pub fn Event.describe(self, node_names: [Text]) -> Text {
@@ -34,6 +35,8 @@ pub fn Event.describe(self, node_names: [Text]) -> Text {
     :refused_move(id, size) =>
       "turns down the move of {id}, as it has no room for {size.with_noun("record")}"
     :needless_move(id) => "already has {id}, so there's nothing to move"
+    :dropped_move(id, to) =>
+      "drops the move of {id} to {node_names[to]}, as a later move has overtaken it"
     :crashed(ticks) => "crashes, and is down for {ticks.with_noun("tick")}"
   }
 }

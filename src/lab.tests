@@ -1,6 +1,6 @@
 // A few nodes whose messages are delivered by hand, in whatever order a test chooses.
 import random
-import ./messages { Found, Message }
+import ./messages { Found, Message, Request }
 import ./model
 import ./node { Node }
 import ./placement { NodeId, Round }
@@ -13,6 +13,7 @@ pub type Lab {
   mail: List<Letter> = [],
   catalog: Map<RecordId, Record> = Map(),  // the latest version of each record
   added_at: Map<RecordId, NodeId> = Map(),
+  move_counts: Map<RecordId, Size> = Map(),
   answers: List<Text> = [],
   refused: Set<(NodeId, Int)> = Set(),  // groups that their first choice of node had no room for
   overfilled: Set<NodeId> = Set(),      // nodes that a resize or a last resort left with too much
@@ -62,7 +63,9 @@ pub fn Lab.search(edit self, id: RecordId) {
 }
 
 pub fn Lab.move(edit self, id: RecordId, to: NodeId) {
-  @mail.push(Letter { from: @nodes.size, to: @added_at[id], message: :about(id, :move(to)) })
+  request = Request.move(to, @move_counts.get_or_insert(id, 0))
+  @move_counts[id] += 1
+  @mail.push(Letter { from: @nodes.size, to: @added_at[id], message: :about(id, request) })
 }
 
 pub fn Lab.resize(edit self, to: NodeId, capacity: Size) {
@@ -206,7 +209,7 @@ fn Lab.commitments(self, node: NodeId) -> Int {
     :fetch(group, _) if letter.from == node => @nodes[letter.to].shelf.size_of(group)
     :invite(side, _) if letter.from == node => side.size
     :decline(_, size) if letter.to == node => size
-    :parcel(_, records) if letter.to == node => records.size
+    :parcel(_, records, _) if letter.to == node => records.size
     else => 0
   })
 }

@@ -687,6 +687,21 @@ test "the trace tells how each move ends" with scenarios {
   })
 }
 
+test "the trace tells of a move that's overtaken" with scenarios {
+  input = "node a 1\nnode b 1\nnode c 1\nadd x a\nsettle\nmove x b\nmove x c\nmove x a"
+  with_tool(() => {
+    expect story(input)[1..] == [
+      "b accepts the move of x, and sends for 1 record",
+      "a ships x to b",
+      "a drops the move of x to c, as a later move has overtaken it",
+      "b unpacks 1 record, making a group of 1",
+      "a accepts the move of x, and sends for 1 record",
+      "b ships x to a",
+      "a unpacks 1 record, making a group of 1",
+    ]
+  })
+}
+
 test "reports what searches found" with scenarios {
   input = "node a 9\nnode b 9\nadd p a x\nadd q b x\nsearch q\nsettle\nsearch q"
   with_tool(() => {

@@ -27,7 +27,7 @@ fn Node.follow_link(
 
   if @is_moot(id, identifier, other.record) { return }
 
-  @locked.add(group)
+  @locked[group] = :gathering
   proposal = Proposal { side: @side(group), record: id, identifier }
   @send(other.node, :about(other.record, :propose(proposal)), edit work)
 }
@@ -93,7 +93,7 @@ fn Node.begin_merger(edit self, merger: Merger, ours: GroupId, edit work: Work) 
     }
   }
 
-  @locked.add(ours)
+  @locked[ours] = :gathering
   if merger.larger.node == merger.smaller.node {
     @shelf.merge(merger.smaller.group, into: merger.larger.group)
     work.note(:merged_here(merger.smaller.size, merger.larger.size))
@@ -158,7 +158,7 @@ fn Node.fetch(edit self, movers: [Side], into: GroupId, edit work: Work) {
   claim @moves_nothing(work, old self, old work)
   claim @has_fetched(work, old self, old work, movers, into)
 
-  @locked.add(into)
+  @locked[into] = :gathering
   for at, side in movers {
     invariant @moves_nothing(work, old self, old work)
     invariant @has_fetched(work, old self, old work, movers[..at], into)
@@ -196,8 +196,9 @@ fn Node.ship(edit self, group: GroupId, to: Destination, edit work: Work) {
 
   records = @shelf.remove_group(group)
   for record in records { @forwarding[record.id] = to.node }
-  @send(to.node, :parcel(to.group, records), edit work)
   work.note(:shipped(records.map(record => record.id), to.node))
+  moves = @latest_moves_of(records)
+  @send(to.node, :parcel(to.group, records, moves), edit work)
 
   // This has to come last, so that the postponed requests travel behind the parcel.
   @unlock(group, edit work)
@@ -210,9 +211,10 @@ spec fn Node.has_given_up(self, before: Node, group: GroupId) -> Bool {
   }
 }
 
-fn Node.unpack(edit self, into: GroupId, records: [Record], edit work: Work) {
+fn Node.unpack(edit self, into: GroupId, records: [Record], moves: [LatestMove], edit work: Work) {
   claim conserves(old @shelf, records + (old work).cargo(), @shelf, work.cargo())
   claim @load() == (old self).load()
+  claim every latest in moves { @latest_move(latest.record) >= latest.number }
 
   for at, record in records {
     invariant conserves(old @shelf, records[..at], @shelf, [])
@@ -222,6 +224,7 @@ fn Node.unpack(edit self, into: GroupId, records: [Record], edit work: Work) {
     for identifier in record.identifiers { @last_holders[identifier] = record.id }
   }
 
+  for latest in moves { @learn_of_move(latest.record, latest.number) }
   work.note(:unpacked(records.size, @shelf.size_of(into)))
   @stop_awaiting(into, records.size, edit work)
 }

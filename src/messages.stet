@@ -17,7 +17,7 @@ pub type Message =
   | has_room                      // A node that refused the group could take it now.
   | take_in(RecordId, Side)       // An operator wants this record here, and its group is locked.
   | fetch(GroupId, Destination)   // The host has set room aside for this group.
-  | parcel(into: GroupId, List<Record>)
+  | parcel(into: GroupId, List<Record>, List<LatestMove>)
   | release(GroupId)        // The group stays as it is, and can be unlocked.
   | resize(capacity: Size)  // from the desk, whose messages arrive in order, so the last one wins
   | drain
@@ -29,13 +29,16 @@ pub type Request =
   | link(Identifier, Sighting)  // That other record has this identifier too.
   | propose(Proposal)
   | search(reply_to: NodeId)
-  | move(to: NodeId)
+  | move(to: NodeId, number: Size)  // A record's later moves have higher numbers.
 
 // A record, and a node where it has been.
 pub data Sighting { record: RecordId, node: NodeId }
 
 // A locked group offers to merge, because this record of its own has the identifier.
 pub data Proposal { side: Side, record: RecordId, identifier: Identifier }
+
+// A record takes the number of its latest move along, so that no node obeys an earlier one.
+pub data LatestMove { record: RecordId, number: Size }
 
 pub data Destination { node: NodeId, group: GroupId }
 
@@ -48,7 +51,7 @@ pub fn Message.cargo(self) -> List<RecordId> {
 
   match self {
     :admit(record, _) => [record.id]
-    :parcel(_, records) => records.map(record => record.id)
+    :parcel(_, records, _) => records.map(record => record.id)
     :about(_, _) | :notify(_, _) | :find_host(_, _) | :find_home(_, _) => []
     :invite(_, _) | :decline(_, _) | :has_room | :take_in(_, _) => []
     :fetch(_, _) | :release(_) | :resize(_) | :drain | :found(_) => []
@@ -59,7 +62,7 @@ pub fn Message.cargo(self) -> List<RecordId> {
 pub spec fn Message.records(self) -> [Record] {
   match self {
     :admit(record, _) => [record]
-    :parcel(_, records) => records
+    :parcel(_, records, _) => records
     else => []
   }
 }

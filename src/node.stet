@@ -3,7 +3,7 @@
 // A node takes one message at a time, and answers with the messages to send. It counts on those
 // from each sender arriving once and in order, but on no order between senders.
 import ./events { Event }
-import ./messages { Destination, Envelope, Found, Message, Proposal, Request, Sighting }
+import ./messages { Destination, Envelope, Found, LatestMove, Message, Proposal, Request, Sighting }
 import ./placement { Merger, NodeId, Round, Side }
 import ./records { Identifier, Record, RecordId, copies_of, successors_of }
 import ./registry { Holders, Introduction, Notice, registrar_of }
@@ -29,8 +29,11 @@ pub type Node {
   last_holders: Map<Identifier, RecordId> = Map(),
 
   // A group takes part in one merger or move at a time. Requests that would change it wait.
-  locked: Set<GroupId> = Set(),
+  locked: Map<GroupId, Lock> = Map(),
   postponed: Map<GroupId, Deque<(RecordId, Request)>> = Map(),
+
+  // The highest number of a move that each record is known to have taken up, if that's above 0.
+  latest_moves: Map<RecordId, Size> = Map(),
 
   // How many records are on their way to each group here, and in all.
   awaited: Map<GroupId, Size> = Map(),
@@ -58,6 +61,15 @@ pub type Node {
       if @has_stranded(group) { (old self).has_stranded(group) }
     }
   }
+
+  // Once a move has been overtaken, it stays so.
+  claim every method {
+    every id: RecordId { @latest_move(id) >= (old self).latest_move(id) }
+  }
+
+type Lock =
+  | moving(RecordId)  // A move of this record has begun.
+  | gathering         // The group is in a merger, or its records are on their way here.
 
 // What a node does in answer to one message.
 pub data Step { sends: List<Envelope> = [], events: List<Event> = [] }
@@ -134,7 +146,7 @@ fn Node.handle(edit self, message: Message, edit work: Work) {
     :has_room => @forget_refusals()
     :take_in(id, side) => @consider_move(id, side, edit work)
     :fetch(group, destination) => @ship(group, destination, edit work)
-    :parcel(into, records) => @unpack(into, records, edit work)
+    :parcel(into, records, moves) => @unpack(into, records, moves, edit work)
     :release(group) => @unlock(group, edit work)
     :resize(capacity) => @resize(capacity, edit work)
     :drain => @drain(edit work)
@@ -273,19 +285,26 @@ fn Node.route(edit self, id: RecordId, request: Request, edit work: Work) {
     }
   }
 
-  // Nor is a move, unless its record is already where it's wanted. Then nothing happens.
-  claim if request is :move(to) {
-    match (old @shelf).group_of(id) {
-      none => @forwarding.get(id) is some(next)
-        and work.has_sent(old work, @id, [Envelope { to: next, message: :about(id, request) }])
-      some(_) if to == @id => identical(self, old self) and work.has_sent(old work, @id, [])
-      some(group) if (old @locked).has(group) => @has_postponed(old self, group, id, request)
-      some(group) => @has_begun_move(work, old work, id, group, to)
+  // Nor is a move, unless a later one has overtaken it or its record is already where it's wanted.
+  claim if request is :move(to, number) {
+    if number < (old self).latest_move(id) {
+      identical(self, old self) and work.has_sent(old work, @id, [])
+    } else {
+      match (old @shelf).group_of(id) {
+        none => @forwarding.get(id) is some(next)
+          and work.has_sent(old work, @id, [Envelope { to: next, message: :about(id, request) }])
+        some(group) => @has_answered_move(work, old self, old work, id, group, to, number)
+      }
     }
   }
 
   // No request is answered inside another, so the stack doesn't grow with the number that wait.
   claim Node.route never called
+
+  if request is :move(to, number) and number < @latest_move(id) {
+    work.note(:dropped_move(id, to))
+    return
+  }
 
   group = @shelf.group_of(id) else {
     @send(@forwarding[id], :about(id, request), edit work)
@@ -295,12 +314,11 @@ fn Node.route(edit self, id: RecordId, request: Request, edit work: Work) {
   match request {
     :search(reply_to) => @answer_search(id, group, reply_to, edit work)
     :propose(proposal) => @answer_proposal(id, group, proposal, edit work)
-    // This doesn't wait for a lock, or a queue of moves would all follow the record on every trip.
-    :move(to) if to == @id => work.note(:needless_move(id))
-    :correct(_) | :link(_, _) | :move(_) if @locked.has(group) => @postpone(group, id, request)
+    :move(to, number) if to == @id => @stay(id, group, number, edit work)
+    :correct(_) | :link(_, _) | :move(_, _) if @locked.has(group) => @postpone(group, id, request)
     :correct(record) => @correct(record, group, edit work)
     :link(identifier, other) => @follow_link(id, group, identifier, other, edit work)
-    :move(to) => @begin_move(id, group, to, edit work)
+    :move(to, number) => @begin_move(id, group, to, number, edit work)
   }
 }
 

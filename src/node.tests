@@ -342,7 +342,7 @@ test "records that are on their way only make a node hand a group over once they
   node.reserve(into, 1)
   split = node.receive(:about("b", :correct(Record { id: "b", identifiers: [], version: 2 })))
   expect split.sends.count(sent => sent.message is :find_home(_, _)) == 0
-  arrival = node.receive(:parcel(into, [Record { id: "c", identifiers: [] }]))
+  arrival = node.receive(:parcel(into, [Record { id: "c", identifiers: [] }], []))
   expect arrival.sends.count(sent => sent.message is :find_home(_, _)) == 1
 }
 
@@ -372,7 +372,7 @@ test "a node isn't idle while it has a lock, a postponed request, an offer or a 
   var node = Node(0, 2, 9)
   expect node.is_idle()
   match each(0..4) {
-    0 => node.locked.add(1)
+    0 => node.locked[1] = :gathering
     1 => node.postponed[1] = Deque.of([("a", Request.search(2))])
     2 => node.offer = :pending(false)
     else => {
@@ -456,10 +456,13 @@ test "a move that was turned down isn't tried again when room appears" {
   expect lab.every_outcome() == ["a+b | c+d+e"]
 }
 
-test "a move to where the record is does nothing, even if the group is locked" {
+test "a move to where the record is does nothing, even if the group is locked for something else" {
   var node = node_holding(["a", "b"], 2)
-  if each(false, true) { node.locked.add(node.shelf.groups()[0]) }
-  expect node.receive(:about("a", :move(0))) == Step { events: [:needless_move("a")] }
+  if each(false, true) {
+    node.locked[node.shelf.groups()[0]] = each(Lock.gathering, :moving("b"))
+  }
+
+  expect node.receive(:about("a", :move(0, 0))) == Step { events: [:needless_move("a")] }
   expect node.postponed.is_empty()
 }
 
@@ -481,6 +484,39 @@ test "in every order: a second move of a group follows the first, or takes its p
   lab.move("a", 1)
   lab.move("b", 2)
   expect lab.every_outcome() == [layout]
+}
+
+test "in every order: a record's latest move wins, unless it's turned down" {
+  (targets, layout) = each(
+    ("1 0", "a+b | c+d+e |  | "),
+    ("1 2 0", "a+b | c+d+e |  | "),
+    ("1 0 1", " | a+b c+d+e |  | "),
+    ("1 0 2 1 2", " | c+d+e | a+b | "),
+    ("1 2 3", " | c+d+e | a+b | "),
+    ("3 0", "a+b | c+d+e |  | "),
+  )
+
+  var lab = two_groups([2, 5, 2, 1])
+  for to in targets.words() { lab.move("a", to.to_int() else panic("not a node")) }
+  expect lab.every_outcome() == [layout]
+}
+
+test "in every order: a move that's waiting for another record's can be taken back" {
+  var lab = two_groups([2, 5, 2])
+  lab.move("b", 1)
+  lab.move("a", 2)
+  lab.move("a", 0)
+  expect lab.every_outcome() == [" | a+b c+d+e | ", "a+b | c+d+e | "]
+}
+
+test "a node drops a move that was overtaken before the record came to it" {
+  var from = node_holding(["a", "b"], 2), to = Node(1, 2, 2)
+  _ = from.receive(:about("b", :move(0, 7)))
+  asking = from.receive(:about("a", :move(1, 0))).sends[0].message
+  fetch = to.receive(asking).sends[0].message
+  _ = to.receive(from.receive(fetch).sends[0].message)
+  expect to.receive(:about("b", :move(0, 6))) == Step { events: [:dropped_move("b", 0)] }
+  expect to.receive(:about("a", :move(0, 1))).sends[0].message is :take_in("a", _)
 }
 
 test "in every order: a move that overlaps a merger never overfills its node" {

@@ -12,7 +12,7 @@ pub type Action =
   | add(Record, via: NodeId)
   | correct(Record, via: NodeId)
   | search(RecordId, via: NodeId)
-  | move(RecordId, via: NodeId, to: NodeId)
+  | move(RecordId, via: NodeId, to: NodeId, number: Size)  // Each record's are numbered from 0.
   | resize(NodeId, capacity: Size)
   | drain(NodeId)
   | crash(NodeId, ticks: u32)
@@ -32,7 +32,7 @@ pub fn parse(text: Str) -> Scenario {
   Scenario { nodes, actions: parser.actions }
 }
 
-data Added { via: NodeId, version: Int }
+data Added { via: NodeId, version: Int, moves: Size = 0 }
 
 data Parser {
   capacities: Map<Text, Size> = Map(),  // A node's position here is its id.
@@ -74,7 +74,7 @@ fn Parser.read_line(edit self, line: Str) {
     (:add, [id, node, ..]) => @add(id, @node_named(node), words[3..])
     (:correct, [id, ..]) => @correct(id, words[2..])
     (:search, [id]) => @actions.push(:search(id, @record_named(id).via))
-    (:move, [id, node]) => @actions.push(:move(id, @record_named(id).via, @node_in_service(node)))
+    (:move, [id, node]) => @move(id, node)
     (:resize, [node, capacity]) => @resize(node, parse_number(capacity))
     (:drain, [node]) => @drain(node)
     (:crash, [node, ticks]) => @actions.push(:crash(@node_named(node), parse_number(ticks)))
@@ -174,4 +174,10 @@ fn Parser.correct(edit self, id: RecordId, identifiers: [Identifier]) {
   added.version += 1
   action = Action.correct(Record { id, identifiers, version: added.version }, added.via)
   @actions.push(action)
+}
+
+fn Parser.move(edit self, id: RecordId, node: Str) {
+  Added { via, moves, .. } = @record_named(id)
+  @actions.push(:move(id, via, @node_in_service(node), moves))
+  @added[id].moves += 1
 }

@@ -23,7 +23,7 @@ test "reads each kind of line, and skips comments" {
     :crash(1, 7),
     :wait(20),
     :correct(Record { id: "emma", identifiers: [], version: 2 }, 1),
-    :move("emma", 1, 0),
+    :move("emma", 1, 0, 0),
     :resize(0, 4294967295),
     :drain(1),
     :settle,

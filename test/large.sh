@@ -75,3 +75,13 @@ awk 'BEGIN {
 }' > tug.txt
 timeout 60 "$PROGRAM" run tug.txt > report.txt
 test "$(grep -cE '^n[0-7] +1000  r0 ' report.txt)" = 1
+
+# 300,000 moves of one record pile up behind one whose node is down, and the last of them wins.
+awk 'BEGIN {
+  for (n = 0; n < 8; n++) print "node n" n, 1
+  print "add r n0\nsettle\ncrash n1 10000000"
+  for (m = 0; m < 300000; m++) print "move r", "n" (m + 1) % 8
+  print "move r n5"
+}' > latest.txt
+timeout 60 "$PROGRAM" run latest.txt > report.txt
+grep -qE '^n5 +1  r$' report.txt
