@@ -715,6 +715,55 @@ test "reports what searches found" with scenarios {
   })
 }
 
+test "searches are listed in the order of their lines, though one node is slow" with scenarios {
+  with_tool(() => {
+    expect brief("""
+      node a 9
+      node b 9
+      add x a
+      add y b j
+      add z b j
+      settle
+      crash a 500
+      search x
+      search z
+      wait 100
+      search x
+      search y
+      """)
+      == """
+        Search  Answered by  Result
+        x       a            x
+        z       b            y z
+        x       a            x
+        y       b            y z
+
+        Home  Size  Group
+        a        1  x
+        b        2  y z
+
+        Node  Records  Capacity
+        a           1         9
+        b           2         9
+
+        Traveled: 0 records, making 0 trips in 0 parcels
+        """
+  })
+}
+
+test "a late answer stays in its own row, and doesn't read as a split" with scenarios {
+  input = "node a 9\nnode b 9\nadd x a i\nadd y b j\nadd z b j\nsettle\n"
+    + "search x\nwait 10\ncorrect x j\nwait 50\nsearch x"
+  with_tool(() => {
+    expect brief(input, "--seed 112 --loss 40").starts_with("""
+      Search  Answered by  Result
+      x       a            x
+      x       b            x y z
+
+      """)
+  })
+}
+
 test "a generated scenario ends with one group for each work" with scenarios {
   with_tool(() => {
     plan = run_command("generate --works 3 --records 9 --mistakes 50 --seed {each(1..4)}").stdout
