@@ -30,7 +30,7 @@ fn answers_each_search(answers: [Found], actions: [Action]) -> Bool {
     if action is :search(id, _) { asked.push(id) }
   }
 
-  answers.map(found => found.record).sorted() == asked.sorted()
+  answers.map(found => found.record) == asked
 }
 
 fn has_emptied_drained(nodes: [Node], actions: [Action]) -> Bool {

@@ -242,6 +242,46 @@ test "whatever goes wrong, a record's moves take effect in order, and its latest
   }
 }
 
+// The group only grows, so an answer that's older than its line lists too few records.
+test "whatever goes wrong, no search is given an answer from before its line" (
+  seed: Int,
+  loss: Rate,
+  repeats: Percent,
+  max_delay: Delay,
+  crashes: Percent,
+) {
+  var rng = random.new(seed), text = "node n0 99\nnode n1 99\nnode n2 99\nadd x n0 i\n"
+  var now = 0, asked_at = List<Int>()
+  for record in 0..8 {
+    pause = rng.below(min(20 * Int(max_delay), 1_000_000_000))
+    text += "add r{record} n{rng.below(3)} i\nmove x n{rng.below(3)}\nwait {pause}\nsearch x\n"
+    if rng.chance(0.3) { text += "crash n{rng.below(3)} {pause}\n" }
+    now += pause
+    asked_at.push(now)
+  }
+
+  plan = scenario.parse(text)
+  var cluster = Cluster(plan.nodes, Faults { loss, repeats, max_delay, crashes }, seed)
+  var sizes_when_asked = List.filled(asked_at.size, 0)
+  cluster.run(plan.actions, state => {
+    if state.groups().first_where(group => group.any(record => record.id == "x")) is some(group) {
+      for at, time in asked_at {
+        if state.now <= time { sizes_when_asked[at] = group.size }
+      }
+    }
+  })
+
+  expect cluster.answers.size == asked_at.size
+  for at, found in cluster.answers { expect found.editions.size >= sizes_when_asked[at] }
+}
+
+test "a slow search holds up no other" {
+  plan = scenario.parse("node a 9\nnode b 9\nadd x a\nadd y b\ncrash a 500\nsearch x\nsearch y")
+  var cluster = Cluster(plan.nodes, Faults {}, 1)
+  cluster.run(plan.actions, state => { expect state.now < 10 or not state.answers.is_empty() })
+  expect cluster.answers.map(found => found.record) == ["x", "y"]
+}
+
 test "the network really does lose, repeat and reorder packets, but only if it's told to" {
   plan = random_scenario(1)
   var rough = Cluster(plan.nodes, Faults { loss: 99, repeats: 50, max_delay: 9 }, 1)
