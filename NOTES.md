@@ -21,6 +21,7 @@ None.
    for the record's whole group, whatever the faults.
 10. No instruction is ever lost to a line break without a warning.
 11. A record's earlier `move` never takes effect after its later one, whatever the faults.
+12. The report's nth search row answers the nth `search` line. A slow search holds up no other.
 
 ## Other rules
 - If the larger group's node lacks room for a merger, the larger moves to the smaller's node. If
@@ -52,6 +53,8 @@ None.
 - A node is in service until its `drain` reaches it. A group that it accepted before then still
   comes, and is handed on.
 - A search during a merger finds the record's old group or its new one, never part of either.
+- A search finds the group as it is when the search reaches it. So one that was held up can show a
+  later state than the row below it does.
 - A record can lose all its identifiers, but it can't be deleted. Names and identifiers are compared
   exactly as they're spelled.
 - Groups are taken to have a few thousand records at most. Larger ones work, but withdrawals from

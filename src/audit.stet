@@ -24,13 +24,14 @@ pub fn find_fault(cluster: Cluster, actions: [Action]) -> Fault? {
   none
 }
 
+// True if the nth answer is the one to the nth search, even among searches for one record.
 fn answers_each_search(answers: [Found], actions: [Action]) -> Bool {
-  var asked = List<RecordId>()
-  for action in actions {
-    if action is :search(id, _) { asked.push(id) }
+  var asked = List<(Int, RecordId)>()
+  for position, action in actions {
+    if action is :search(id, _) { asked.push((position, id)) }
   }
 
-  answers.map(found => found.record) == asked
+  answers.map(found => (found.position, found.record)) == asked
 }
 
 fn has_emptied_drained(nodes: [Node], actions: [Action]) -> Bool {

@@ -55,7 +55,7 @@ pub type Cluster {
   timers: Set<(NodeId, NodeId)> = Set(),  // the channels that have a resend on the agenda
   newest_arrived: Map<(NodeId, NodeId), Int> = Map(),  // by serial, to notice reordering
   pub readonly totals: Totals = Totals {},
-  pub readonly answers: List<Found> = [],         // in the order that they reached the desk
+  pub readonly answers: List<Found> = [],         // in the searches' order, once `run` returns
   pub readonly news: List<(NodeId, Event)> = [],  // what has happened since `watch` was last called
 }
   claim @machines.size == @nodes.size + 1
@@ -108,7 +108,7 @@ pub fn Cluster.run<E>(edit self, actions: [Action], watch: fn(Cluster) fails E) 
     match action {
       :add(record, via) => @submit(via, :admit(record, Round.starting_at(via, @nodes.size)))
       :correct(record, via) => @submit(via, :about(record.id, :correct(record)))
-      :search(id, via) => @submit(via, :about(id, :search(@desk())))
+      :search(id, via) => @submit(via, :about(id, :search(@desk(), at)))
       :move(id, via, to, number) => @submit(via, :about(id, :move(to, number)))
       :resize(node, capacity) => @submit(node, :resize(capacity))
       :drain(node) => @submit(node, :drain)
@@ -122,6 +122,7 @@ pub fn Cluster.run<E>(edit self, actions: [Action], watch: fn(Cluster) fails E) 
   }
 
   @advance(until: none, watch)
+  @answers.sort_by_int(found => found.position)
 }
 
 pub fn Cluster.groups(self) -> List<List<Record>> {

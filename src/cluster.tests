@@ -451,7 +451,14 @@ test "the final check notices a lock, a message, a search or a record that's lef
 
   expect audit.find_fault(settled, actions[..1]) == :unanswered_search
   expect audit.find_fault(settled, actions + actions[1..]) == :unanswered_search
-  expect audit.find_fault(settled, actions[1..]) == :wrong_groups
+  expect audit.find_fault(settled, [:settle, actions[1]]) == :wrong_groups
+}
+
+test "the final check notices answers that have changed places, even for one record" {
+  text = "node a 9\nadd p a\nadd q a\nsearch p\nsearch {each("p", "q")}"
+  var cluster = settle(text)
+  cluster.answers.swap(0, 1)
+  expect audit.find_fault(cluster, scenario.parse(text).actions) == :unanswered_search
 }
 
 fn settle(text: Str) -> Cluster {

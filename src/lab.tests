@@ -58,7 +58,7 @@ pub fn Lab.search(edit self, id: RecordId) {
   @mail.push(Letter {
     from: @nodes.size,
     to: @added_at[id],
-    message: :about(id, :search(@nodes.size)),
+    message: :about(id, :search(@nodes.size, 0)),
   })
 }
 

@@ -28,8 +28,8 @@ pub type Request =
   | correct(Record)
   | link(Identifier, Sighting)  // That other record has this identifier too.
   | propose(Proposal)
-  | search(reply_to: NodeId)
-  | move(to: NodeId, number: Size)  // A record's later moves have higher numbers.
+  | search(reply_to: NodeId, position: Int)  // its position among the scenario's actions
+  | move(to: NodeId, number: Size)           // A record's later moves have higher numbers.
 
 // A record, and a node where it has been.
 pub data Sighting { record: RecordId, node: NodeId }
@@ -43,7 +43,7 @@ pub data LatestMove { record: RecordId, number: Size }
 pub data Destination { node: NodeId, group: GroupId }
 
 // The answer to a search: the record's whole group, as the node that holds it lists it.
-pub data Found { record: RecordId, home: NodeId, editions: List<RecordId> }
+pub data Found { position: Int, record: RecordId, home: NodeId, editions: List<RecordId> }
 
 // The records that exist only in this message.
 pub fn Message.cargo(self) -> List<RecordId> {

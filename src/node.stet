@@ -312,7 +312,7 @@ fn Node.route(edit self, id: RecordId, request: Request, edit work: Work) {
   }
 
   match request {
-    :search(reply_to) => @answer_search(id, group, reply_to, edit work)
+    :search(reply_to, position) => @answer_search(id, group, reply_to, position, edit work)
     :propose(proposal) => @answer_proposal(id, group, proposal, edit work)
     :move(to, number) if to == @id => @stay(id, group, number, edit work)
     :correct(_) | :link(_, _) | :move(_, _) if @locked.has(group) => @postpone(group, id, request)
@@ -323,8 +323,15 @@ fn Node.route(edit self, id: RecordId, request: Request, edit work: Work) {
 }
 
 // A search needn't wait for a lock, because a group leaves and arrives whole.
-fn Node.answer_search(self, id: RecordId, group: GroupId, reply_to: NodeId, edit work: Work) {
-  found = Found { record: id, home: @id, editions: @shelf.ids_in(group).sorted() }
+fn Node.answer_search(
+  self,
+  id: RecordId,
+  group: GroupId,
+  reply_to: NodeId,
+  position: Int,
+  edit work: Work,
+) {
+  found = Found { position, record: id, home: @id, editions: @shelf.ids_in(group).sorted() }
   @send(reply_to, :found(found), edit work)
 }
 

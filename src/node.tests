@@ -373,7 +373,7 @@ test "a node isn't idle while it has a lock, a postponed request, an offer or a 
   expect node.is_idle()
   match each(0..4) {
     0 => node.locked[1] = :gathering
-    1 => node.postponed[1] = Deque.of([("a", Request.search(2))])
+    1 => node.postponed[1] = Deque.of([("a", Request.search(2, 0))])
     2 => node.offer = :pending(false)
     else => {
       node.awaited[1] = 2
