@@ -643,6 +643,15 @@ test "the trace tells of local and overlapping mergers" with scenarios {
   })
 }
 
+test "the trace doesn't speak of a merger when a move holds a group up" with scenarios {
+  input = "node a 9\nnode b 9\nnode c 9\nadd x a i\nadd y c j\nsettle\n"
+    + "crash b 1000\nmove x b\nwait 10\ncorrect y i"
+  with_tool(() => {
+    expect story(input).filter(line => line.contains("back off"))
+      == ["a tells y to back off, as x's group is busy"]
+  })
+}
+
 test "the trace tells of a resize, which waits for a node that's down" with scenarios {
   with_tool(() => {
     expect story("node a 1\nnode b 1\nadd p a\nsettle\nresize a 0\ncrash a 50") == [
