@@ -384,6 +384,24 @@ test "a node isn't idle while it has a lock, a postponed request, an offer or a 
   expect not node.is_idle()
 }
 
+test "the reason for backing off is true whatever has locked the group" {
+  var node = node_holding(["a", "b"], 9)
+  theirs = Side { node: 1, group: 1, size: 1 }
+  proposal = Proposal { side: theirs, record: "c", identifier: "x" }
+  _ = node.receive(
+    each(
+      Message.about("a", :link("x", Sighting { record: "d", node: 1 })),
+      :about("a", :propose(Proposal { ..proposal, record: "d" })),
+      :about("a", :move(1, 0)),
+      :about("b", :move(1, 0)),
+    )
+  )
+
+  step = node.receive(:about("a", :propose(proposal)))
+  expect step.events.map(event => event.describe([]))
+    == ["tells c to back off, as a's group is busy"]
+}
+
 test "in every order: two groups that propose to each other at once merge just once" {
   var lab = two_groups([9, 9])
   lab.correct("a x y")
