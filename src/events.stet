@@ -23,7 +23,7 @@ pub fn Event.describe(self, node_names: [Text]) -> Text {
   match self {
     :admitted(id) => "admits {id}"
     :corrected(id) => "corrects {id}"
-    :backed_off(id, proposer) => "tells {proposer} to back off, as {id} is in another merger"
+    :backed_off(id, proposer) => "tells {proposer} to back off, as {id}'s group is busy"
     :lacked_room(incoming) => "has no room for {incoming.with_noun("record")}"
     :merged_here(smaller, larger) => "merges its own groups of {larger} and {smaller}"
     :shipped(ids, to) => "ships {ids.sorted().join(" ")} to {node_names[to]}"

@@ -639,7 +639,7 @@ test "the trace tells of local and overlapping mergers" with scenarios {
     expect story("node a 9\nadd p a x\nadd q a x\nadd r a x").last()
       == "a merges its own groups of 2 and 1"
     expect story("node a 9\nnode b 9\nadd p a x y\nadd q b x y")
-      .has("a tells q to back off, as p is in another merger")
+      .has("a tells q to back off, as p's group is busy")
   })
 }
 
