@@ -1,5 +1,8 @@
 # Reviews
 
+The owner has since settled points 1, 4, 5, 8 and 12, and the slip of wording in the trace.
+README.md has the rules that came of them. The other points stay as they are.
+
 ## 2027-01-09, after "Move a record by hand" (d36a63f)
 
 **No bug found.**
