@@ -96,6 +96,8 @@ pub fn Node.receive(edit self, take message: Message) -> Step {
   work.local.push_back(message)
   while work.local.pop_front() is some(next) {
     invariant conserves(old @shelf, came, @shelf, work.cargo())
+
+    // Room is announced after each message that frees some, and not just at the end of the step.
     invariant if (old self).wants_no_free_room() { @wants_no_free_room() }
 
     room = @room()
