@@ -28,8 +28,6 @@ None.
   that lacks room too, both move to a third node. If no node has room, the larger's node is the last
   resort, and goes over capacity.
 - Of two groups of one size, the one on the node that was declared first stays.
-- Groups merge two at a time, by their sizes at that moment. So homes and travel can vary with the
-  seed, but the final groups can't.
 - Room that a node has promised to one merger or move isn't free for another.
 - A full node passes a new record on to the next one with room, and is the last resort if there's
   none. That isn't counted as travel, and nor is a parcel that's sent again.
@@ -46,10 +44,7 @@ None.
 - A `move` has begun once it has locked its group. It's only dropped if a later move of its record
   has begun first, or has found the record on the node that it names. It stays dropped even if the
   later one is turned down.
-- While a `move` waits for a node that's down, its group's corrections and mergers wait too, as does
-  making room if that group is the next to go. Searches don't.
-- A `move` that a node has accepted still comes if a `resize` then shrinks the node, which makes
-  room as usual. A node that has been drained by the time that it's asked turns the move down.
+- A node that has been drained by the time that it's asked turns a `move` down.
 - A node is in service until its `drain` reaches it. A group that it accepted before then still
   comes, and is handed on.
 - A search during a merger finds the record's old group or its new one, never part of either.
@@ -57,8 +52,6 @@ None.
   later state than the row below it does.
 - A record can lose all its identifiers, but it can't be deleted. Names and identifiers are compared
   exactly as they're spelled.
-- Groups are taken to have a few thousand records at most. Larger ones work, but withdrawals from
-  them are slow.
 - A node that crashes loses its memory and whatever it hadn't sent yet. It keeps its disk, which it
   writes a whole step at a time, and it always comes back.
 - Nothing is resent to a node while it's down. Resends begin again as it restarts.
