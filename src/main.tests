@@ -78,6 +78,184 @@ fn brief(input: Str, options: Str = "") -> Text {
   result.stdout.strip_suffix(checked) else result.stdout
 }
 
+test "the larger group moves to the smaller's node if its own lacks room" with scenarios {
+  with_tool(() => {
+    expect brief("""
+      node a 5
+      node b 4
+      add p a i
+      add q a i
+      add x b j
+      add y b j
+      add z b j
+      settle
+      correct p i j
+      """)
+      == """
+        Home  Size  Group
+        a        5  p q x y z
+
+        Node  Records  Capacity
+        a           5         5
+        b           0         4
+
+        Traveled: 3 records, making 3 trips in 1 parcel
+        """
+  })
+}
+
+test "both groups move to a third node, and stay there when they split" with scenarios {
+  with_tool(() => {
+    expect brief(
+      """
+        node a 4
+        node b 4
+        node c 5
+        add p a i
+        add q a i
+        add x b j
+        add y b j
+        add z b j
+        settle
+        correct p i j
+        settle
+        search q
+        settle
+        correct p i
+        """,
+      rough,
+    ) == """
+      Search  Answered by  Result
+      q       c            p q x y z
+
+      Home  Size  Group
+      c        2  p q
+      c        3  x y z
+
+      Node  Records  Capacity
+      a           0         4
+      b           0         4
+      c           5         5
+
+      Traveled: 5 records, making 5 trips in 2 parcels
+      """
+  })
+}
+
+test "a merger that fits nowhere overfills the larger group's node" with scenarios {
+  with_tool(() => {
+    expect brief("""
+      node a 4
+      node b 4
+      node c 4
+      add p a i
+      add q a i
+      add x b j
+      add y b j
+      add z b j
+      settle
+      correct p i j
+      """)
+      == """
+        Home  Size  Group
+        b        5  p q x y z
+
+        Node  Records  Capacity
+        a           0         4
+        b           5         4  over capacity
+        c           0         4
+
+        Traveled: 2 records, making 2 trips in 1 parcel
+        """
+  })
+}
+
+test "a tie goes to the node that was declared first, and spelling is exact" with scenarios {
+  with_tool(() => {
+    expect brief("""
+      node west 9
+      node east 9
+      add x east isbn:1
+      add y west isbn:2
+      add Y east ISBN:1
+      settle
+      correct y isbn:1
+      """)
+      == """
+        Home  Size  Group
+        west     2  x y
+        east     1  Y
+
+        Node  Records  Capacity
+        west        2         9
+        east        1         9
+
+        Traveled: 1 record, making 1 trip in 1 parcel
+        """
+  })
+}
+
+test "a group holds together until its last chain is withdrawn" with scenarios {
+  with_tool(() => {
+    expect brief("""
+      node a 9
+      add x a i j
+      add y a j k
+      add z a k i
+      settle
+      correct x j
+      settle
+      search x
+      settle
+      correct y
+      """)
+      == """
+        Search  Answered by  Result
+        x       a            x y z
+
+        Home  Size  Group
+        a        1  x
+        a        1  y
+        a        1  z
+
+        Node  Records  Capacity
+        a           3         9
+
+        Traveled: 0 records, making 0 trips in 0 parcels
+        """
+  })
+}
+
+test "a record's last correction wins, and so does a node's last resize" with scenarios {
+  with_tool(() => {
+    expect brief(
+      """
+        node a 9
+        add x a i
+        add y a j
+        add z a k
+        settle
+        crash a 300
+        correct x j
+        resize a 1
+        correct x
+        correct x k
+        resize a 3
+        """,
+      rough,
+    ) == """
+      Home  Size  Group
+      a        2  x z
+      a        1  y
+
+      Node  Records  Capacity
+      a           3         3
+
+      Traveled: 0 records, making 0 trips in 0 parcels
+      """
+  })
+}
+
 test "an unrelated group moves to make room for a merger" with scenarios {
   with_tool(() => {
     expect brief("""
@@ -708,6 +886,39 @@ test "the trace tells of a move that's overtaken" with scenarios {
       "b ships x to a",
       "a unpacks 1 record, making a group of 1",
     ]
+  })
+}
+
+test "the trace gives each event's time, and comes before the report" with scenarios {
+  input = "node a 1\nnode b 1\nnode c 1\nadd x a\nsettle\nmove x b\nmove x c\nmove x a\n"
+  with_tool(() => {
+    expect brief(input, "--trace {calm}") == """
+           1  a admits x
+           5  b accepts the move of x, and sends for 1 record
+           6  a ships x to b
+           6  a drops the move of x to c, as a later move has overtaken it
+           7  b unpacks 1 record, making a group of 1
+           8  a accepts the move of x, and sends for 1 record
+           9  b ships x to a
+          10  a unpacks 1 record, making a group of 1
+
+      Home  Size  Group
+      a        1  x
+
+      Node  Records  Capacity
+      a           1         1
+      b           0         1
+      c           0         1
+
+      Traveled: 1 record, making 2 trips in 2 parcels
+      """
+  })
+}
+
+test "refuses to resize a drained node" with scenarios {
+  with_tool(() => {
+    expect run_command("run - --brief", input: "node a 2\nnode b 2\ndrain a\nadd x a\nresize a 5\n")
+      == CommandResult { exit_code: 2, stderr: "editions: line 5: node \"a\" is already drained\n" }
   })
 }
 
