@@ -1,7 +1,10 @@
 // How an operator moves a record by hand. A group lives on one node, so all of it goes.
 //
-// 1. The move follows its record, whose node locks the group. Its size can't change from here on.
-// 2. The chosen node is asked for room, once. It fetches the group, or else releases it.
+// 1. The move follows its record, and waits there until it can begin (`answer_move`).
+// 2. The record's node locks the group, whose size can't change from here on (`begin_move`).
+// 3. The chosen node is asked for room, once. It fetches the group, or else releases it
+//    (`consider_move`).
+// 4. Shipping the group or releasing it ends the lock, and any move that waited is at step 1 again.
 //
 // The chosen node answers without waiting for any lock, so a move can't be part of a deadlock.
 //
@@ -9,30 +12,48 @@
 // highest that it has taken up, and a move with a lower one is dropped.
 part of node
 
-fn Node.latest_move(self, id: RecordId) -> Size { @latest_moves.get(id) else 0 }
+fn Node.answer_move(edit self, id: RecordId, to: NodeId, number: Size, edit work: Work) {
+  claim @moves_nothing(work, old self, old work)
+  claim @has_answered_move(work, old self, old work, id, to, number)
 
-fn Node.learn_of_move(edit self, id: RecordId, number: Size) {
-  if number > @latest_move(id) { @latest_moves[id] = number }
+  // A node remembers the number after the record has left, so such a move needn't follow it.
+  if number < @latest_move(id) {
+    work.note(:dropped_move(id, to))
+    return
+  }
+
+  group = @shelf.group_of(id) else return @forward(id, :move(to, number), edit work)
+
+  // A move to the node that the record is on overtakes the record's waiting moves at once, and only
+  // waits for one that has begun. Otherwise a long queue would follow the record on every trip.
+  is_already_there = to == @id
+  if is_already_there { @learn_of_move(id, number) }
+  must_wait = if is_already_there { @locked.get(group) == :moving(id) } else { @locked.has(group) }
+
+  if must_wait {
+    @postpone(group, id, :move(to, number))
+  } else if is_already_there {
+    work.note(:needless_move(id))
+  } else {
+    @begin_move(id, group, to, number, edit work)
+  }
 }
 
-fn Node.latest_moves_of(self, records: [Record]) -> List<LatestMove> {
-  records.filter_map(record => LatestMove {
-    record: record.id,
-    number: try @latest_moves.get(record.id),
-  })
-}
-
-// What a node does with a move that hasn't been overtaken, if it holds the record.
 spec fn Node.has_answered_move(
   self,
   work: Work,
   before: Node,
   work_before: Work,
   id: RecordId,
-  group: GroupId,
   to: NodeId,
   number: Size,
 ) -> Bool {
+  if number < before.latest_move(id) {
+    return identical(self, before) and work.has_sent(work_before, @id, [])
+  }
+
+  group =
+    before.shelf.group_of(id) else return @has_forwarded(work, work_before, id, :move(to, number))
   if to == @id and before.locked.get(group) != :moving(id) {
     @latest_move(id) == number
       and identical(self, Node { ..before, latest_moves: @latest_moves })
@@ -41,17 +62,6 @@ spec fn Node.has_answered_move(
     @has_postponed(before, group, id, :move(to, number)) and work.has_sent(work_before, @id, [])
   } else {
     @latest_move(id) == number and @has_begun_move(work, work_before, id, group, to)
-  }
-}
-
-// The move names the node that the record is on. It overtakes the record's moves that are waiting,
-// and only waits for one that has begun. Otherwise a long queue would follow it on every trip.
-fn Node.stay(edit self, id: RecordId, group: GroupId, number: Size, edit work: Work) {
-  @learn_of_move(id, number)
-  if @locked.get(group) == :moving(id) {
-    @postpone(group, id, :move(@id, number))
-  } else {
-    work.note(:needless_move(id))
   }
 }
 
@@ -108,4 +118,21 @@ fn Node.consider_move(edit self, id: RecordId, side: Side, edit work: Work) {
   work.note(:accepted_move(id, side.size))
   into = @shelf.new_group()
   @fetch([side], into, edit work)
+}
+
+// Moves with a lower number than this have been overtaken. A record's first move is number 0 and
+// overtakes none, so it counts the same as no move at all. That way a record that's only moved once
+// takes up no space in `latest_moves` or in a parcel's list of them.
+fn Node.latest_move(self, id: RecordId) -> Size { @latest_moves.get(id) else 0 }
+
+fn Node.learn_of_move(edit self, id: RecordId, number: Size) {
+  if number > @latest_move(id) { @latest_moves[id] = number }
+}
+
+// `ship` puts these in the parcel, whatever the records leave for, and `unpack` learns of them.
+fn Node.latest_moves_of(self, records: [Record]) -> List<LatestMove> {
+  records.filter_map(record => LatestMove {
+    record: record.id,
+    number: try @latest_moves.get(record.id),
+  })
 }

@@ -280,8 +280,7 @@ fn Node.route(edit self, id: RecordId, request: Request, edit work: Work) {
   // A correction is never dropped. It follows its record, or waits for its group, or takes effect.
   claim if request is :correct(record) {
     match (old @shelf).group_of(id) {
-      none => @forwarding.get(id) is some(to)
-        and work.has_sent(old work, @id, [Envelope { to, message: :about(id, request) }])
+      none => @has_forwarded(work, old work, id, request)
       some(group) if (old @locked).has(group) => @has_postponed(old self, group, id, request)
       some(group) => @has_applied(old self, record) and @has_regrouped(old self, record, group)
     }
@@ -289,39 +288,49 @@ fn Node.route(edit self, id: RecordId, request: Request, edit work: Work) {
 
   // Nor is a move, unless a later one has overtaken it or its record is already where it's wanted.
   claim if request is :move(to, number) {
-    if number < (old self).latest_move(id) {
-      identical(self, old self) and work.has_sent(old work, @id, [])
-    } else {
-      match (old @shelf).group_of(id) {
-        none => @forwarding.get(id) is some(next)
-          and work.has_sent(old work, @id, [Envelope { to: next, message: :about(id, request) }])
-        some(group) => @has_answered_move(work, old self, old work, id, group, to, number)
-      }
-    }
+    @has_answered_move(work, old self, old work, id, to, number)
   }
 
   // No request is answered inside another, so the stack doesn't grow with the number that wait.
   claim Node.route never called
 
-  if request is :move(to, number) and number < @latest_move(id) {
-    work.note(:dropped_move(id, to))
-    return
-  }
-
-  group = @shelf.group_of(id) else {
-    @send(@forwarding[id], :about(id, request), edit work)
-    return
-  }
-
   match request {
-    :search(reply_to, position) => @answer_search(id, group, reply_to, position, edit work)
-    :propose(proposal) => @answer_proposal(id, group, proposal, edit work)
-    :move(to, number) if to == @id => @stay(id, group, number, edit work)
-    :correct(_) | :link(_, _) | :move(_, _) if @locked.has(group) => @postpone(group, id, request)
-    :correct(record) => @correct(record, group, edit work)
-    :link(identifier, other) => @follow_link(id, group, identifier, other, edit work)
-    :move(to, number) => @begin_move(id, group, to, number, edit work)
+    :move(to, number) => @answer_move(id, to, number, edit work)
+    :search(reply_to, position) => {
+      group = @shelf.group_of(id) else return @forward(id, request, edit work)
+      @answer_search(id, group, reply_to, position, edit work)
+    }
+    :propose(proposal) => {
+      group = @shelf.group_of(id) else return @forward(id, request, edit work)
+      @answer_proposal(id, group, proposal, edit work)
+    }
+    :correct(record) => {
+      group = @shelf.group_of(id) else return @forward(id, request, edit work)
+      if @locked.has(group) { return @postpone(group, id, request) }
+      @correct(record, group, edit work)
+    }
+    :link(identifier, other) => {
+      group = @shelf.group_of(id) else return @forward(id, request, edit work)
+      if @locked.has(group) { return @postpone(group, id, request) }
+      @follow_link(id, group, identifier, other, edit work)
+    }
   }
+}
+
+// Sends a request after a record that has left this node.
+fn Node.forward(self, id: RecordId, request: Request, edit work: Work) {
+  @send(@forwarding[id], :about(id, request), edit work)
+}
+
+spec fn Node.has_forwarded(
+  self,
+  work: Work,
+  work_before: Work,
+  id: RecordId,
+  request: Request,
+) -> Bool {
+  @forwarding.get(id) is some(to)
+    and work.has_sent(work_before, @id, [Envelope { to, message: :about(id, request) }])
 }
 
 // A search needn't wait for a lock, because a group leaves and arrives whole.
