@@ -9,7 +9,7 @@ import ./records { Identifier, Record, RecordId, copies_of, successors_of }
 import ./registry { Holders, Introduction, Notice, registrar_of }
 import ./shelf { GroupId, Shelf }
 
-part conservation, corrections, mergers, moves, room
+part conservation, corrections, mergers, moves, room, shipping
 
 pub type Node {
   id: NodeId,
