@@ -39,10 +39,6 @@ fn Node.is_moot(self, ours: RecordId, identifier: Identifier, other: RecordId) -
   not record.identifiers.has(identifier) or @shelf.group_of(ours) == @shelf.group_of(other)
 }
 
-fn Node.side(self, group: GroupId) -> Side {
-  Side { node: @id, group, size: @shelf.size_of(group) }
-}
-
 fn Node.answer_proposal(
   edit self,
   id: RecordId,

@@ -1,4 +1,4 @@
-// The rules that each index node follows.
+// An index node's state, and the dispatch of each message to its rule. The rules are in the parts.
 //
 // A node takes one message at a time, and answers with the messages to send. It counts on those
 // from each sender arriving once and in order, but on no order between senders.
@@ -9,7 +9,7 @@ import ./records { Identifier, Record, RecordId, copies_of, successors_of }
 import ./registry { Holders, Introduction, Notice, registrar_of }
 import ./shelf { GroupId, Shelf }
 
-part admission, conservation, corrections, links, mergers, moves, room, shipping
+part admission, conservation, corrections, links, locks, mergers, moves, room, searches, shipping
 
 pub type Node {
   id: NodeId,
@@ -28,7 +28,7 @@ pub type Node {
   // The record that most recently brought each identifier here, though it may have left since.
   last_holders: Map<Identifier, RecordId> = Map(),
 
-  // A group takes part in one merger or move at a time. Requests that would change it wait.
+  // The groups that are in a merger or a move, and the requests that wait for each of them.
   locked: Map<GroupId, Lock> = Map(),
   postponed: Map<GroupId, Deque<(RecordId, Request)>> = Map(),
 
@@ -66,10 +66,6 @@ pub type Node {
   claim every method {
     every id: RecordId { @latest_move(id) >= (old self).latest_move(id) }
   }
-
-type Lock =
-  | moving(RecordId)  // A move of this record has begun.
-  | gathering         // The group is in a merger, or its records are on their way here.
 
 // What a node does in answer to one message.
 pub data Step { sends: List<Envelope> = [], events: List<Event> = [] }
@@ -156,39 +152,7 @@ fn Node.handle(edit self, message: Message, edit work: Work) {
   }
 }
 
-fn Node.send(self, to: NodeId, take message: Message, edit work: Work) {
-  claim work.has_sent(old work, @id, [Envelope { to, message }])
-  claim if message.records().size == 0 { work.cargo() == (old work).cargo() }
-  claim conserves(@shelf, message.records() + (old work).cargo(), @shelf, work.cargo())
-
-  if to == @id {
-    work.local.push_back(message)
-  } else {
-    work.step.sends.push(Envelope { to, message })
-  }
-}
-
-// Since `before`, the node at `from` has sent just these messages.
-spec fn Work.has_sent(self, before: Work, from: NodeId, mail: [Envelope]) -> Bool {
-  @step.sends == before.step.sends + mail.filter(sent => sent.to != from)
-    and @local.items()
-      == before.local.items() + mail.filter(sent => sent.to == from).map(sent => sent.message)
-}
-
-// The records that the node holds, and those that it has sent for.
-spec fn Node.load(self) -> Int { @shelf.record_count() + @awaited.values().sum() }
-
-spec fn Node.must_accept(self, incoming: Int, round: Round) -> Bool {
-  not @is_drained and (@load() + incoming <= @capacity or round.refusals == round.node_count)
-}
-
-// This is negative if the node is over capacity.
-fn Node.room(self) -> Int {
-  claim result == @capacity - @load()
-
-  @capacity - @shelf.record_count() - @reserved
-}
-
+// Answers a request about a record, or sends it on, or keeps it until the group is unlocked.
 fn Node.route(edit self, id: RecordId, request: Request, edit work: Work) {
   claim @moves_nothing(work, old self, old work)
 
@@ -248,68 +212,41 @@ spec fn Node.has_forwarded(
     and work.has_sent(work_before, @id, [Envelope { to, message: :about(id, request) }])
 }
 
-// A search needn't wait for a lock, because a group leaves and arrives whole.
-fn Node.answer_search(
-  self,
-  id: RecordId,
-  group: GroupId,
-  reply_to: NodeId,
-  position: Int,
-  edit work: Work,
-) {
-  found = Found { position, record: id, home: @id, editions: @shelf.ids_in(group).sorted() }
-  @send(reply_to, :found(found), edit work)
-}
+fn Node.send(self, to: NodeId, take message: Message, edit work: Work) {
+  claim work.has_sent(old work, @id, [Envelope { to, message }])
+  claim if message.records().size == 0 { work.cargo() == (old work).cargo() }
+  claim conserves(@shelf, message.records() + (old work).cargo(), @shelf, work.cargo())
 
-// Only a proposal keeps another group locked while it waits.
-spec fn may_wait(request: Request, node: NodeId, group: GroupId) -> Bool {
-  if request is :propose(proposal) {
-    (proposal.side.node, proposal.side.group) < (node, group)
+  if to == @id {
+    work.local.push_back(message)
   } else {
-    true
+    work.step.sends.push(Envelope { to, message })
   }
 }
 
-spec fn Node.waiting_for(self, group: GroupId) -> [(RecordId, Request)] {
-  if @postponed.get(group) is some(queue) { queue.items() } else { [] }
+// Since `before`, the node at `from` has sent just these messages.
+spec fn Work.has_sent(self, before: Work, from: NodeId, mail: [Envelope]) -> Bool {
+  @step.sends == before.step.sends + mail.filter(sent => sent.to != from)
+    and @local.items()
+      == before.local.items() + mail.filter(sent => sent.to == from).map(sent => sent.message)
 }
 
-spec fn Node.has_postponed(
-  self,
-  before: Node,
-  group: GroupId,
-  id: RecordId,
-  request: Request,
-) -> Bool {
-  @waiting_for(group) == before.waiting_for(group) + [(id, request)]
+// The records that the node holds, and those that it has sent for.
+spec fn Node.load(self) -> Int { @shelf.record_count() + @awaited.values().sum() }
+
+spec fn Node.must_accept(self, incoming: Int, round: Round) -> Bool {
+  not @is_drained and (@load() + incoming <= @capacity or round.refusals == round.node_count)
 }
 
-spec fn Node.has_stranded(self, group: GroupId) -> Bool {
-  @postponed.has(group) and not @locked.has(group)
+// This is negative if the node is over capacity.
+fn Node.room(self) -> Int {
+  claim result == @capacity - @load()
+
+  @capacity - @shelf.record_count() - @reserved
 }
 
-fn Node.postpone(edit self, group: GroupId, id: RecordId, take request: Request) {
-  proved require @locked.has(group) and may_wait(request, @id, group)
-
-  @postponed.get_or_insert(group, Deque()).push_back((id, request))
-}
-
-// Takes up the postponed requests in order, until one of them locks the group again.
-fn Node.unlock(edit self, group: GroupId, edit work: Work) {
-  claim @moves_nothing(work, old self, old work)
-  claim not @has_stranded(group)
-
-  @locked.swap_remove(group)
-  while not @locked.has(group) and @postponed.has(group) {
-    invariant every other: GroupId {
-      if other != group and @has_stranded(other) { (old self).has_stranded(other) }
-    }
-
-    match @postponed[group].pop_front() {
-      some((id, request)) => @route(id, request, edit work)
-      none => @postponed.swap_remove(group)
-    }
-  }
+fn Node.side(self, group: GroupId) -> Side {
+  Side { node: @id, group, size: @shelf.size_of(group) }
 }
 
 // True if the node isn't in the middle of anything.
