@@ -255,5 +255,5 @@ pub fn Node.is_idle(self) -> Bool {
     and @postponed.is_empty()
     and @awaited.is_empty()
     and @reserved == 0
-    and @offer is not :pending(_)
+    and not @offer.is_under_way()
 }

@@ -374,7 +374,7 @@ test "a node isn't idle while it has a lock, a postponed request, an offer or a 
   match each(0..4) {
     0 => node.locked[1] = :gathering
     1 => node.postponed[1] = Deque.of([("a", Request.search(2, 0))])
-    2 => node.offer = :pending(false)
+    2 => node.offer = each(Offer.pending, :outdated)
     else => {
       node.awaited[1] = 2
       node.reserved = 2

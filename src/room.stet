@@ -11,8 +11,11 @@ part of node
 
 type Offer =
   | idle
-  | pending(is_outdated: Bool)  // It's outdated if room has appeared since it set out.
-  | refused(size: Size)         // No node has room for that many records.
+  | pending              // It's going from node to node, or an invitation is on its way back.
+  | outdated             // The same, but since it set out, room has appeared or a drain has begun.
+  | refused(size: Size)  // No node has room for that many records.
+
+fn Offer.is_under_way(self) -> Bool { self is :pending | :outdated }
 
 fn Node.resize(edit self, capacity: Size, edit work: Work) {
   if @is_drained { panic("a scenario can't resize a drained node") }
@@ -42,17 +45,17 @@ fn Node.next_to_leave(edit self) -> Side? {
 fn Node.make_room(edit self, edit work: Work) {
   claim @moves_nothing(work, old self, old work)
 
-  if @offer is :pending(_) { return }
+  if @offer.is_under_way() { return }
   side = @next_to_leave() else return
   if @offer is :refused(size) and side.size >= size { return }
 
-  @offer = :pending(false)
+  @offer = :pending
   @send(@id, :find_home(side, Round.starting_at(@id, @node_count)), edit work)
 }
 
 fn Node.consider_adopting(edit self, side: Side, round: Round, edit work: Work) {
   claim @moves_nothing(work, old self, old work)
-  claim if side.node == @id and round.is_refused_by_all() and old @offer == :pending(true) {
+  claim if side.node == @id and round.is_refused_by_all() and old @offer == :outdated {
     identical(self, Node { ..old self, offer: :idle })
   } else if not (old self).must_accept(side.size, round) {
     spec next = round.passed_on()
@@ -70,7 +73,7 @@ fn Node.consider_adopting(edit self, side: Side, round: Round, edit work: Work) 
   }
 
   // If room has appeared behind the offer, it's too soon to give up or to use the last resort.
-  if side.node == @id and round.is_refused_by_all() and @offer is :pending(true) {
+  if side.node == @id and round.is_refused_by_all() and @offer is :outdated {
     @offer = :idle
     return
   }
@@ -138,5 +141,5 @@ spec fn Work.has_told(self, from: NodeId, to: NodeId) -> Bool {
 }
 
 fn Node.forget_refusals(edit self) {
-  @offer = if @offer is :pending(_) { :pending(true) } else { :idle }
+  @offer = if @offer.is_under_way() { :outdated } else { :idle }
 }
