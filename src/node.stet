@@ -138,7 +138,11 @@ fn Node.handle(edit self, message: Message, edit work: Work) {
     :about(id, request) => @route(id, request, edit work)
     :notify(notice, home) => @register(notice, home, edit work)
     :find_host(merger, round) => @consider_hosting(merger, round, edit work)
-    :find_home(side, round) => @consider_adopting(side, round, edit work)
+    :find_home(side, round) => if side.node == @id {
+      @take_back_offer(side, round, edit work)
+    } else {
+      @consider_adopting(side, round, edit work)
+    }
     :invite(side, destination) => @answer_invitation(side, destination, edit work)
     :decline(into, size) => @stop_awaiting(into, size, edit work)
     :has_room => @forget_refusals()

@@ -119,11 +119,17 @@ pub fn Round.answer(self, room: Int, incoming: Size, is_drained: Bool) -> Answer
   claim if result is :pass_on(next) { next == @passed_on() }
 
   if not is_drained and (incoming <= room or @is_refused_by_all()) { return :accept }
+  :pass_on(@after_refusal())
+}
+
+pub fn Round.after_refusal(self) -> Round {
+  claim result == @passed_on()
+
   if @is_refused_by_all() {
-    return :pass_on(Round { ..self, last_resort: (@last_resort + 1) % @node_count })
+    return Round { ..self, last_resort: (@last_resort + 1) % @node_count }
   }
 
-  :pass_on(Round { ..self, refusals: @refusals + 1 })
+  Round { ..self, refusals: @refusals + 1 }
 }
 
 // No node is overfilled until every node has had its turn, and then it's the last resort.

@@ -5,6 +5,7 @@
 // 2. The first with room sets it aside, and invites the group.
 // 3. The group is shipped if it's still the next to leave. Otherwise its node declines.
 //
+// If they all refuse, the offer comes back to its own node, which decides what happens next.
 // A node that refuses says so when it has room after all, and the offer is then made afresh.
 // The group isn't locked meanwhile, so an offer never holds up a merger or a correction.
 part of node
@@ -44,53 +45,99 @@ fn Node.next_to_leave(edit self) -> Side? {
 
 fn Node.make_room(edit self, edit work: Work) {
   claim @moves_nothing(work, old self, old work)
+  claim identical(self, Node { ..old self, shelf: @shelf, offer: @offer, wanted: @wanted })
+
+  // It sends nothing, or else it offers a group that it lacks room for, and is the first to refuse.
+  claim (@wanted == old @wanted and work.has_sent(old work, @id, [])) or any side: Side {
+    side.node == @id
+      and @load() + side.size > @capacity
+      and @has_refused(work, old self, old work, side, Round.starting_at(@id, @node_count))
+  }
 
   if @offer.is_under_way() { return }
   side = @next_to_leave() else return
   if @offer is :refused(size) and side.size >= size { return }
 
+  // A round ends where it began, so beginning here brings the offer back if no other node has room.
+  // This node is over capacity, so it takes the first turn by refusing its own group.
   @offer = :pending
-  @send(@id, :find_home(side, Round.starting_at(@id, @node_count)), edit work)
+  @refuse_offer(side, Round.starting_at(@id, @node_count), edit work)
 }
 
+// Another node's offer has reached this one.
 fn Node.consider_adopting(edit self, side: Side, round: Round, edit work: Work) {
+  proved require side.node != @id
+
   claim @moves_nothing(work, old self, old work)
-  claim if side.node == @id and round.is_refused_by_all() and old @offer == :outdated {
-    identical(self, Node { ..old self, offer: :idle })
-  } else if not (old self).must_accept(side.size, round) {
-    spec next = round.passed_on()
-    @wanted.get(side.node) == side.size
-      and identical(self, Node { ..old self, wanted: @wanted })
-      and work.has_sent(old work, @id, [
-        Envelope { to: next.host(), message: :find_home(side, next) },
-      ])
-  } else if side.node != @id {
+  claim if (old self).must_accept(side.size, round) {
     spec here = Destination { node: @id, group: (old @shelf).next_group() }
     @load() == (old self).load() + side.size
       and work.has_sent(old work, @id, [Envelope { to: side.node, message: :invite(side, here) }])
   } else {
-    @load() == (old self).load()
-  }
-
-  // If room has appeared behind the offer, it's too soon to give up or to use the last resort.
-  if side.node == @id and round.is_refused_by_all() and @offer is :outdated {
-    @offer = :idle
-    return
+    @has_refused(work, old self, old work, side, round)
+      and identical(self, Node { ..old self, wanted: @wanted })
   }
 
   match round.answer(@room(), side.size, @is_drained) {
-    :pass_on(next) => {
-      work.note(:lacked_room(side.size))
-      @wanted[side.node] = side.size
-      @send(next.host(), :find_home(side, next), edit work)
-    }
-    :accept if side.node == @id => @offer = :refused(side.size)
+    :pass_on(_) => @refuse_offer(side, round, edit work)
     :accept => {
       into = @shelf.new_group()
       @reserve(into, side.size)
       @send(side.node, :invite(side, Destination { node: @id, group: into }), edit work)
     }
   }
+}
+
+// This node's own offer has come back, since every node has refused it.
+fn Node.take_back_offer(edit self, side: Side, round: Round, edit work: Work) {
+  require round.is_refused_by_all()
+
+  claim @moves_nothing(work, old self, old work)
+  claim if old @offer == :outdated {
+    identical(self, Node { ..old self, offer: :idle })
+  } else if @is_drained {
+    @has_refused(work, old self, old work, side, round)
+      and identical(self, Node { ..old self, wanted: @wanted })
+  } else {
+    identical(self, Node { ..old self, offer: :refused(side.size) })
+  }
+
+  if @offer is :outdated {
+    // It's too soon to give up or to use the last resort, so `make_room` will ask everyone again.
+    @offer = :idle
+  } else if @is_drained {
+    // The group can't stay, so the next node in service has to take it.
+    @refuse_offer(side, round, edit work)
+  } else {
+    @offer = :refused(side.size)
+  }
+}
+
+// Passes the offer on, and remembers to tell its node if room appears.
+fn Node.refuse_offer(edit self, side: Side, round: Round, edit work: Work) {
+  work.note(:lacked_room(side.size))
+  @wanted[side.node] = side.size
+  next = round.after_refusal()
+  @send(next.host(), :find_home(side, next), edit work)
+}
+
+// The group's node is listed as waiting, as are those that were before, and the next node is asked.
+spec fn Node.has_refused(
+  self,
+  work: Work,
+  before: Node,
+  work_before: Work,
+  side: Side,
+  round: Round,
+) -> Bool {
+  next = round.passed_on()
+  @wanted.get(side.node) == side.size
+    and (every node: NodeId {
+      node == side.node or @wanted.get(node) == before.wanted.get(node)
+    })
+    and work.has_sent(work_before, @id, [
+      Envelope { to: next.host(), message: :find_home(side, next) },
+    ])
 }
 
 fn Node.answer_invitation(edit self, side: Side, to: Destination, edit work: Work) {
