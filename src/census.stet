@@ -21,7 +21,7 @@ spec fn pending(machines: [Machine], from: Int, to: Int) -> [Message] {
 }
 
 spec fn copies_carried(messages: [Message], id: RecordId) -> Int {
-  messages.sum(message => copies_of(message.records(), id))
+  messages.sum(message => copies_of(message.cargo(), id))
 }
 
 pub spec fn times_added(actions: [Action], id: RecordId) -> Int {

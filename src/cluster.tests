@@ -55,7 +55,7 @@ fn Cluster.census(self) -> List<RecordId> {
   for sender in @machines {
     for receiver in @machines {
       for message in sender.transport.undelivered(receiver.transport) {
-        found.append(message.cargo())
+        found.append(message.cargo_ids())
       }
     }
   }

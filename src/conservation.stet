@@ -14,13 +14,13 @@ pub spec fn conserves(before: Shelf, came: [Record], after: Shelf, went: [Record
     }
 }
 
-pub spec fn Step.cargo(self) -> [Record] { @sends.flat_map(sent => sent.message.records()) }
+pub spec fn Step.cargo(self) -> [Record] { @sends.flat_map(sent => sent.message.cargo()) }
 
 spec fn Work.cargo(self) -> [Record] {
-  @step.cargo() + @local.items().flat_map(message => message.records())
+  @step.cargo() + @local.items().flat_map(message => message.cargo())
 }
 
 // No record has come or gone, though some may have been corrected or regrouped.
-spec fn Node.moves_nothing(self, work: Work, before: Node, work_before: Work) -> Bool {
+spec fn Node.keeps_its_records(self, work: Work, before: Node, work_before: Work) -> Bool {
   @shelf.is_revision_of(before.shelf) and work.cargo() == work_before.cargo()
 }

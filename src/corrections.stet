@@ -2,7 +2,7 @@
 part of node
 
 fn Node.correct(edit self, record: Record, group: GroupId, edit work: Work) {
-  claim @moves_nothing(work, old self, old work)
+  claim @keeps_its_records(work, old self, old work)
   claim @has_applied(old self, record)
   claim @has_regrouped(old self, record, group)
 
@@ -48,7 +48,7 @@ spec fn withdraws_from(correction: Record, held: Record) -> Bool {
 
 // The whole group is here, so it can be split without asking any other node.
 fn Node.split(edit self, group: GroupId, edit work: Work) {
-  claim @moves_nothing(work, old self, old work)
+  claim @keeps_its_records(work, old self, old work)
   claim @shelf.has_same_records(old @shelf)
   claim @shelf.groups_by_links((old @shelf).listed_in(group))
 

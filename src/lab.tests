@@ -91,7 +91,7 @@ fn Lab.deliver(edit self, at: Int) {
 
   // An invitation is answered with the whole group that's next to leave, or with no group.
   if letter.message is :invite(side, _) and @mail[sent_from].message is not :decline(_, _) {
-    expect @mail[sent_from].message.cargo().sorted() == next_to_leave
+    expect @mail[sent_from].message.cargo_ids().sorted() == next_to_leave
     expect next_to_leave?.size == side.size
   }
 
@@ -191,7 +191,7 @@ fn Lab.shelved(self) -> List<Record> {
 }
 
 fn Lab.expect_each_record_once(self) {
-  found = @shelved().map(record => record.id) + @mail.flat_map(letter => letter.message.cargo())
+  found = @shelved().map(record => record.id) + @mail.flat_map(letter => letter.message.cargo_ids())
   expect found.sorted() == @catalog.keys().sorted()
 }
 

@@ -9,7 +9,7 @@ part of node
 // The registrars would find every link in the end. Trying this node's own records first stops them
 // from being carried off one at a time, when together they're the larger group.
 fn Node.seek_links(edit self, record: Record, gained: [Identifier], edit work: Work) {
-  claim @moves_nothing(work, old self, old work)
+  claim @keeps_its_records(work, old self, old work)
 
   for identifier in gained {
     if @last_holders.put(identifier, record.id) is some(other)
@@ -36,7 +36,7 @@ fn Node.announce(self, record: Record, identifiers: [Identifier], is_held: Bool,
 }
 
 fn Node.register(edit self, notice: Notice, home: NodeId, edit work: Work) {
-  claim @moves_nothing(work, old self, old work)
+  claim @keeps_its_records(work, old self, old work)
 
   // Every introduction is sent, to a node where the later of its records has been.
   spec pairs = (old self).introductions_for(notice)

@@ -14,7 +14,7 @@ fn Node.postpone(edit self, group: GroupId, id: RecordId, take request: Request)
 
 // Takes up the postponed requests in order, until one of them locks the group again.
 fn Node.unlock(edit self, group: GroupId, edit work: Work) {
-  claim @moves_nothing(work, old self, old work)
+  claim @keeps_its_records(work, old self, old work)
   claim not @has_stranded(group)
 
   @locked.swap_remove(group)

@@ -46,7 +46,7 @@ fn Node.answer_proposal(
   proposal: Proposal,
   edit work: Work,
 ) {
-  claim @moves_nothing(work, old self, old work)
+  claim @keeps_its_records(work, old self, old work)
 
   // A merger is planned with the number of records that our group has now.
   spec listed = Side { node: old @id, group, size: (old @shelf).size_of(group) }
@@ -80,7 +80,7 @@ fn Node.answer_proposal(
 }
 
 fn Node.begin_merger(edit self, merger: Merger, ours: GroupId, edit work: Work) {
-  claim @moves_nothing(work, old self, old work)
+  claim @keeps_its_records(work, old self, old work)
   claim if merger.larger.node != merger.smaller.node {
     @locked.has(ours) and @has_sought_host(work, old work, merger)
   } else {
@@ -114,7 +114,7 @@ spec fn Node.has_sought_host(self, work: Work, work_before: Work, merger: Merger
 }
 
 fn Node.consider_hosting(edit self, merger: Merger, round: Round, edit work: Work) {
-  claim @moves_nothing(work, old self, old work)
+  claim @keeps_its_records(work, old self, old work)
 
   // A node that has room sends for just the groups that are elsewhere. Otherwise it asks the next.
   spec elsewhere = [merger.larger, merger.smaller].filter(side => side.node != old @id)

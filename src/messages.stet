@@ -46,8 +46,16 @@ pub data Destination { node: NodeId, group: GroupId }
 pub data Found { position: Int, record: RecordId, home: NodeId, editions: List<RecordId> }
 
 // The records that exist only in this message.
-pub fn Message.cargo(self) -> List<RecordId> {
-  claim result == @records().map(record => record.id)
+pub spec fn Message.cargo(self) -> [Record] {
+  match self {
+    :admit(record, _) => [record]
+    :parcel(_, records, _) => records
+    else => []
+  }
+}
+
+pub fn Message.cargo_ids(self) -> List<RecordId> {
+  claim result == @cargo().map(record => record.id)
 
   match self {
     :admit(record, _) => [record.id]
@@ -55,15 +63,6 @@ pub fn Message.cargo(self) -> List<RecordId> {
     :about(_, _) | :notify(_, _) | :find_host(_, _) | :find_home(_, _) => []
     :invite(_, _) | :decline(_, _) | :has_room | :take_in(_, _) => []
     :fetch(_, _) | :release(_) | :resize(_) | :drain | :found(_) => []
-  }
-}
-
-// The same, whole, for claims.
-pub spec fn Message.records(self) -> [Record] {
-  match self {
-    :admit(record, _) => [record]
-    :parcel(_, records, _) => records
-    else => []
   }
 }
 

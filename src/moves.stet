@@ -13,7 +13,7 @@
 part of node
 
 fn Node.answer_move(edit self, id: RecordId, to: NodeId, number: Size, edit work: Work) {
-  claim @moves_nothing(work, old self, old work)
+  claim @keeps_its_records(work, old self, old work)
   claim @has_answered_move(work, old self, old work, id, to, number)
 
   // A node remembers the number after the record has left, so such a move needn't follow it.
@@ -76,7 +76,7 @@ fn Node.begin_move(
   // Whoever calls this, an earlier move never begins after a later one, or during another.
   proved require number >= @latest_move(id) and not @locked.has(group)
 
-  claim @moves_nothing(work, old self, old work)
+  claim @keeps_its_records(work, old self, old work)
   claim @latest_move(id) == number and @has_begun_move(work, old work, id, group, to)
 
   @learn_of_move(id, number)
@@ -99,7 +99,7 @@ spec fn Node.has_begun_move(
 }
 
 fn Node.consider_move(edit self, id: RecordId, side: Side, edit work: Work) {
-  claim @moves_nothing(work, old self, old work)
+  claim @keeps_its_records(work, old self, old work)
 
   // It sends for the group if that fits. Otherwise it releases it, and keeps no note to try again.
   claim if (old self).load() + side.size <= @capacity {

@@ -82,13 +82,13 @@ pub fn Node.new(id: NodeId, node_count: Size, capacity: Size) -> Node {
 }
 
 pub fn Node.receive(edit self, take message: Message) -> Step {
-  claim conserves(old @shelf, message.records(), @shelf, result.cargo())
+  claim conserves(old @shelf, message.cargo(), @shelf, result.cargo())
 
   // Whatever made room appear, no node that it would suit is left waiting to hear of it.
   claim if (old self).wants_no_free_room() { @wants_no_free_room() }
 
   var work = Work {}
-  spec came = message.records()
+  spec came = message.cargo()
   work.local.push_back(message)
   while work.local.pop_front() is some(next) {
     invariant conserves(old @shelf, came, @shelf, work.cargo())
@@ -111,7 +111,7 @@ pub fn Node.receive(edit self, take message: Message) -> Step {
 }
 
 fn Node.handle(edit self, message: Message, edit work: Work) {
-  claim conserves(old @shelf, message.records() + (old work).cargo(), @shelf, work.cargo())
+  claim conserves(old @shelf, message.cargo() + (old work).cargo(), @shelf, work.cargo())
 
   // Apart from a resize, a node only goes over its capacity, or further over it, for records that
   // every node has refused.
@@ -158,7 +158,7 @@ fn Node.handle(edit self, message: Message, edit work: Work) {
 
 // Answers a request about a record, or sends it on, or keeps it until the group is unlocked.
 fn Node.route(edit self, id: RecordId, request: Request, edit work: Work) {
-  claim @moves_nothing(work, old self, old work)
+  claim @keeps_its_records(work, old self, old work)
 
   // A correction is never dropped. It follows its record, or waits for its group, or takes effect.
   claim if request is :correct(record) {
@@ -218,8 +218,8 @@ spec fn Node.has_forwarded(
 
 fn Node.send(self, to: NodeId, take message: Message, edit work: Work) {
   claim work.has_sent(old work, @id, [Envelope { to, message }])
-  claim if message.records().size == 0 { work.cargo() == (old work).cargo() }
-  claim conserves(@shelf, message.records() + (old work).cargo(), @shelf, work.cargo())
+  claim if message.cargo().size == 0 { work.cargo() == (old work).cargo() }
+  claim conserves(@shelf, message.cargo() + (old work).cargo(), @shelf, work.cargo())
 
   if to == @id {
     work.local.push_back(message)

@@ -44,7 +44,7 @@ fn Node.next_to_leave(edit self) -> Side? {
 }
 
 fn Node.make_room(edit self, edit work: Work) {
-  claim @moves_nothing(work, old self, old work)
+  claim @keeps_its_records(work, old self, old work)
   claim identical(self, Node { ..old self, shelf: @shelf, offer: @offer, wanted: @wanted })
 
   // It sends nothing, or else it offers a group that it lacks room for, and is the first to refuse.
@@ -68,7 +68,7 @@ fn Node.make_room(edit self, edit work: Work) {
 fn Node.consider_adopting(edit self, side: Side, round: Round, edit work: Work) {
   proved require side.node != @id
 
-  claim @moves_nothing(work, old self, old work)
+  claim @keeps_its_records(work, old self, old work)
   claim if (old self).must_accept(side.size, round) {
     spec here = Destination { node: @id, group: (old @shelf).next_group() }
     @load() == (old self).load() + side.size
@@ -92,7 +92,7 @@ fn Node.consider_adopting(edit self, side: Side, round: Round, edit work: Work) 
 fn Node.take_back_offer(edit self, side: Side, round: Round, edit work: Work) {
   require round.is_refused_by_all()
 
-  claim @moves_nothing(work, old self, old work)
+  claim @keeps_its_records(work, old self, old work)
   claim if old @offer == :outdated {
     identical(self, Node { ..old self, offer: :idle })
   } else if @is_drained {
@@ -157,7 +157,7 @@ fn Node.answer_invitation(edit self, side: Side, to: Destination, edit work: Wor
 
 // Tells the nodes whose groups it refused, if it has room for them now.
 fn Node.announce_room(edit self, edit work: Work) {
-  claim @moves_nothing(work, old self, old work)
+  claim @keeps_its_records(work, old self, old work)
 
   // A node is only forgotten once it has been told, and none that would fit is left waiting.
   claim @wants_no_free_room()

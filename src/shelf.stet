@@ -192,7 +192,7 @@ pub fn Shelf.split(edit self, group: GroupId) -> List<GroupId> {
   claim @groups_by_links(held)
 
   // The other groups neither gain nor lose a record.
-  claim @moves_only(old self, group, result)
+  claim @regroups_only(old self, group, result)
 
   var parts = connected_sets(@records_in(group)), new_groups = List<GroupId>()
   spec unsorted = parts
@@ -201,7 +201,7 @@ pub fn Shelf.split(edit self, group: GroupId) -> List<GroupId> {
   prove divides(held, parts) and has_distinct_ids(held)
   prove every part in parts { is_closed(held, part) and is_connected(held, part) }
   for at, part in parts[1..] {
-    invariant @has_same_records(old self) and @moves_only(old self, group, new_groups)
+    invariant @has_same_records(old self) and @regroups_only(old self, group, new_groups)
     invariant old @groups_made <= @groups_made
     invariant @keeps_linked_together(held)
     invariant every a in held {
@@ -275,7 +275,7 @@ spec fn Shelf.keeps_linked_together(self, records: [Record]) -> Bool {
 }
 
 // No record has changed groups, except from `group` to one of `new_groups`, which were all empty.
-spec fn Shelf.moves_only(self, before: Shelf, group: GroupId, new_groups: [GroupId]) -> Bool {
+spec fn Shelf.regroups_only(self, before: Shelf, group: GroupId, new_groups: [GroupId]) -> Bool {
   (every new_group in new_groups { new_group > before.groups_made }) and every id: RecordId {
     @group_of(id) == before.group_of(id)
       or (before.group_of(id) == group and @group_of(id) is some(now) and new_groups.has(now))

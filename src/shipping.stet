@@ -7,12 +7,12 @@ part of node
 
 // Sets room aside for these groups, and sends for them.
 fn Node.fetch(edit self, movers: [Side], into: GroupId, edit work: Work) {
-  claim @moves_nothing(work, old self, old work)
+  claim @keeps_its_records(work, old self, old work)
   claim @has_fetched(work, old self, old work, movers, into)
 
   @locked[into] = :gathering
   for at, side in movers {
-    invariant @moves_nothing(work, old self, old work)
+    invariant @keeps_its_records(work, old self, old work)
     invariant @has_fetched(work, old self, old work, movers[..at], into)
 
     @reserve(into, side.size)
@@ -83,7 +83,7 @@ fn Node.unpack(edit self, into: GroupId, records: [Record], moves: [LatestMove],
 
 // That many of the records that room was set aside for have arrived, or won't be coming.
 fn Node.stop_awaiting(edit self, into: GroupId, count: Size, edit work: Work) {
-  claim @moves_nothing(work, old self, old work)
+  claim @keeps_its_records(work, old self, old work)
   claim @load() == (old self).load() - count
 
   @reserved -= count

@@ -45,7 +45,7 @@ proof fn no_channel_changes(before: [Machine], after: [Machine]) {
 proof fn step_is_counted(before: [Node], after: [Node], at: Int, message: Message, step: Step) {
   require 0 <= at < before.size, after.size == before.size
   require every other in 0..before.size { other == at or identical(after[other], before[other]) }
-  require conserves(before[at].shelf, message.records(), after[at].shelf, step.cargo())
+  require conserves(before[at].shelf, message.cargo(), after[at].shelf, step.cargo())
 
   claim every id: RecordId {
     after.sum(node => node.shelf.copies_of(id))
@@ -58,7 +58,7 @@ proof fn step_is_counted(before: [Node], after: [Node], at: Int, message: Messag
 
 proof fn cargo_is_carried(sends: [Envelope], id: RecordId) {
   claim copies_carried(sends.map(sent => sent.message), id)
-    == copies_of(sends.flat_map(sent => sent.message.records()), id)
+    == copies_of(sends.flat_map(sent => sent.message.cargo()), id)
 }
 
 proof fn nothing_is_in_transit(machines: [Machine]) {
