@@ -63,7 +63,8 @@ fn Cluster.census(self) -> List<RecordId> {
   found.sorted()
 }
 
-// Heavier loss only makes a run longer. The next test tries the heaviest.
+// Heavier loss only makes a run longer. The test that the network really does lose packets tries
+// the heaviest.
 type Rate = Int where 0 <= it <= 40
 
 test "whatever goes wrong, each record is always in one place, and the groups end up right" (

@@ -3,7 +3,7 @@ import random
 import ./messages { Found, Message, Request }
 import ./model
 import ./node { Node }
-import ./placement { NodeId, Round }
+import ./placement { GroupId, NodeId, Round }
 import ./records { Record, RecordId }
 
 data Letter { from: NodeId, to: NodeId, message: Message }
@@ -15,8 +15,9 @@ pub type Lab {
   added_at: Map<RecordId, NodeId> = Map(),
   move_counts: Map<RecordId, Size> = Map(),
   answers: List<Text> = [],
-  refused: Set<(NodeId, Int)> = Set(),  // groups that their first choice of node had no room for
-  overfilled: Set<NodeId> = Set(),      // nodes that a resize or a last resort left with too much
+  // groups that their first choice of node had no room for
+  refused: Set<(NodeId, GroupId)> = Set(),
+  overfilled: Set<NodeId> = Set(),  // nodes that a resize or a last resort left with too much
 }
 
 pub fn Lab.new(capacities: [Size]) -> Lab {

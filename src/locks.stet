@@ -2,9 +2,10 @@
 // change it wait in its queue, and are routed afresh when it's unlocked.
 part of node
 
+// A group that's handed over to make room isn't locked, and nor is the one that it's invited into.
 type Lock =
   | moving(RecordId)  // A move of this record has begun.
-  | gathering         // The group is in a merger, or its records are on their way here.
+  | gathering         // The group is in a merger, or awaits what a merger or a move has fetched.
 
 fn Node.postpone(edit self, group: GroupId, id: RecordId, take request: Request) {
   proved require @locked.has(group) and may_wait(request, @id, group)

@@ -1,8 +1,7 @@
 // What nodes say to each other.
-import ./placement { Merger, NodeId, Round, Side }
+import ./placement { GroupId, Merger, NodeId, Round, Side }
 import ./records { Identifier, Record, RecordId }
 import ./registry { Notice }
-import ./shelf { GroupId }
 
 pub data Envelope { to: NodeId, message: Message }
 

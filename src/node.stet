@@ -4,10 +4,10 @@
 // from each sender arriving once and in order, but on no order between senders.
 import ./events { Event }
 import ./messages { Destination, Envelope, Found, LatestMove, Message, Proposal, Request, Sighting }
-import ./placement { Merger, NodeId, Round, Side }
+import ./placement { GroupId, Merger, NodeId, Round, Side }
 import ./records { Identifier, Record, RecordId, copies_of, successors_of }
 import ./registry { Holders, Introduction, Notice, registrar_of }
-import ./shelf { GroupId, Shelf }
+import ./shelf { Shelf }
 
 part admission, conservation, corrections, links, locks, mergers, moves, room, searches, shipping
 

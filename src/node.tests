@@ -126,7 +126,7 @@ test "a group that splits off leaves a node that's over capacity, but not one th
   expect layout_after_undoing_a_link([4, 5]) == " | a+b c+d+e"
 }
 
-test "only as many groups leave as the node needs to shed" {
+test "only as many groups leave as the node needs to hand over" {
   var lab = Lab([3, 3])
   for line in ["a x y z", "b x", "c y", "d z"] {
     lab.add(0, line)
@@ -138,7 +138,7 @@ test "only as many groups leave as the node needs to shed" {
   expect lab.layout() == "b c d | a"
 }
 
-test "in every order: withdrawals that come together shed no more than they would one by one" {
+test "in every order: no more groups are handed over for withdrawals together than one by one" {
   var lab = Lab([3, 3])
   for line in ["a x", "b x", "c x", "d x"] {
     lab.add(0, line)
@@ -149,7 +149,7 @@ test "in every order: withdrawals that come together shed no more than they woul
   expect lab.every_outcome() == ["a+d c | b"]
 }
 
-test "in every order: if no node has room for one group, a later one is shed in its place" {
+test "in every order: if no node has room for one group, a later one is handed over instead" {
   var lab = Lab([5, 1])
   for line in ["a x", "b x", "c x", "d x", "e x y", "f y"] {
     lab.add(0, line)
@@ -161,7 +161,7 @@ test "in every order: if no node has room for one group, a later one is shed in 
 }
 
 // All seven records end up on node 0, and then a's correction splits them into three groups.
-fn layout_after_shedding(capacity: Size, last: Str) -> Text {
+fn layout_after_handing_over(capacity: Size, last: Str) -> Text {
   var lab = Lab([capacity, capacity])
   for line in ["a x y z", "b x", "c x", "d y", "e y", "f z", last] {
     lab.add(0, line)
@@ -173,9 +173,9 @@ fn layout_after_shedding(capacity: Size, last: Str) -> Text {
   lab.layout()
 }
 
-test "the smallest groups are shed first, and each counts for all its records" {
-  expect layout_after_shedding(6, "g x") == "a+b+c+g d+e | f"
-  expect layout_after_shedding(5, "g z") == "a+b+c f+g | d+e"
+test "the smallest groups are handed over first, and each counts for all its records" {
+  expect layout_after_handing_over(6, "g x") == "a+b+c+g d+e | f"
+  expect layout_after_handing_over(5, "g z") == "a+b+c f+g | d+e"
 }
 
 test "in every order: an unrelated group leaves to make room for a merger" {

@@ -3,8 +3,12 @@
 // Nodes are numbered from 0.
 pub type NodeId = Size
 
-// One of the two groups in a merger, or a group that's on offer. Each node numbers its own groups.
-pub data Side { node: NodeId, group: Int, size: Size }
+// Each node numbers its own groups, and never uses the same number for two of them.
+pub type GroupId = Int
+
+// A group that needs a place: either side of a merger, one that's on offer or one that's being
+// moved by hand.
+pub data Side { node: NodeId, group: GroupId, size: Size }
 
 // A locked group may only wait for one that's later in a fixed order, so waits can't form a cycle.
 pub fn Side.may_wait_for(self, other: Side) -> Bool { (@node, @group) < (other.node, other.group) }
@@ -42,7 +46,7 @@ pub fn Merger.movers(self, host: NodeId) -> List<Side> {
 }
 
 // The group that stays put if this node is the host.
-pub fn Merger.group_on(self, host: NodeId) -> Int? {
+pub fn Merger.group_on(self, host: NodeId) -> GroupId? {
   [@larger, @smaller].first_where(side => side.node == host)?.group
 }
 

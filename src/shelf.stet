@@ -1,12 +1,10 @@
 // The records that one node holds, and the groups that it lists them in.
 import ./lineup { Lineup }
+import ./placement { GroupId }
 import ./records {
   Record, RecordId, are_connected, are_linked, connected_sets, copies_of, successors_of, divides,
   is_closed, is_connected,
 }
-
-// A node never uses the same number for two groups.
-pub type GroupId = Int
 
 data Entry { record: Record, group: GroupId }
 
@@ -85,7 +83,7 @@ pub spec fn Shelf.with_lineup_of(self, other: Shelf) -> Shelf {
   Shelf { ..self, lineup: other.lineup }
 }
 
-pub spec fn Shelf.next_group(self) -> Int { @groups_made + 1 }
+pub spec fn Shelf.next_group(self) -> GroupId { @groups_made + 1 }
 
 // The group is listed once it has a record.
 pub fn Shelf.new_group(edit self) -> GroupId {
