@@ -51,6 +51,26 @@ test complaint {
   "node a\u{1b} 1"             => "line 1: a word has a control character in it"
 }
 
+fn complaint_about_words(line: Str) -> Text {
+  complaint("node a 1\nadd r a\n{line}").trim_prefix("line 3: ")
+}
+
+// The first bad word is the one that's reported, and no complaint repeats a control character.
+test complaint_about_words {
+  "add s a #1 i\u{1b}" => "an identifier is one word, such as oclc:1, so #1 isn't allowed here"
+  "add s a i\u{1b} #1" => "a word has a control character in it"
+  "add s a #1\u{1b}"   => "a word has a control character in it"
+  "correct r \"\u{1b}" => "a word has a control character in it"
+  "burn\u{1b}"         => "a word has a control character in it"
+  "burn r\u{1b}"       => "a word has a control character in it"
+  "add #1"             => "an identifier is one word, such as oclc:1, so #1 isn't allowed here"
+  "add s a #i\u{1b}"   => "none"
+  "search r #1\u{1b}"  => "none"
+  "search \"r"         => `no record ""r" has been added`
+}
+
+expect identifiers_read("correct r “OCLC 1”") == ["“OCLC", "1”"]
+
 fn complaint_after_draining(line: Str) -> Text { complaint("node a 1\nnode b 1\ndrain a\n{line}") }
 
 test complaint_after_draining {
