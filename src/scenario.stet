@@ -41,17 +41,17 @@ data Parser {
   actions: List<Action> = [],
 }
 
-table Keyword | usage: Str {
-  node        | "node NAME CAPACITY"
-  add         | "add RECORD NODE [IDENTIFIER...]"
-  correct     | "correct RECORD [IDENTIFIER...]"
-  search      | "search RECORD"
-  crash       | "crash NODE TICKS"
-  wait        | "wait TICKS"
-  settle      | "settle"
-  resize      | "resize NODE CAPACITY"
-  drain       | "drain NODE"
-  move        | "move RECORD NODE"
+table Keyword | has_identifiers: Bool | usage: Str {
+  node        | false                 | "node NAME CAPACITY"
+  add         | true                  | "add RECORD NODE [IDENTIFIER...]"
+  correct     | true                  | "correct RECORD [IDENTIFIER...]"
+  search      | false                 | "search RECORD"
+  crash       | false                 | "crash NODE TICKS"
+  wait        | false                 | "wait TICKS"
+  settle      | false                 | "settle"
+  resize      | false                 | "resize NODE CAPACITY"
+  drain       | false                 | "drain NODE"
+  move        | false                 | "move RECORD NODE"
 }
 
 fn Parser.read_line(edit self, line: Str) {
@@ -62,9 +62,15 @@ fn Parser.read_line(edit self, line: Str) {
     }
   }
 
-  words = words_before_comment(line)
-  first = words.first() else return
-  keyword = Keyword.from_name(first) else {
+  first = line.words().first() else return
+  named = Keyword.from_name(first)
+  has_identifiers = named?.has_identifiers else false
+  words = words_before_comment(line, has_identifiers)
+  if words.is_empty() { return }
+
+  // The words are checked before the keyword is, since the complaints below repeat them.
+  for word in words { check_word(word, has_identifiers) }
+  keyword = named else {
     known = Keyword.all.map(each => each.name).join(", ")
     fail Invalid { message: "\"{first}\" isn't one of {known}" }
   }
@@ -88,19 +94,12 @@ fn is_line_break(char: Char) -> Bool {
   char is '\n' | '\r' | '\u{b}' | '\u{c}' | '\u{85}' | '\u{2028}' | '\u{2029}'
 }
 
-fn words_before_comment(line: Str) -> List<Text> {
-  var words = List<Text>()
+// Where identifiers are expected, a word such as `#1` begins no comment. It's kept, to be refused.
+fn words_before_comment(line: Str, has_identifiers: Bool) -> List<Str> {
+  var words = List<Str>()
   for word in line.words() {
-    is_fragment = looks_like_part_of_identifier(word) and words.first() is some("add" | "correct")
-    if word.starts_with("#") and not is_fragment { break }
-    if word.chars.any(char => char.is_unsafe_to_print()) {
-      fail Invalid { message: "a word has a control character in it" }
-    }
-
-    if is_fragment {
-      fail Invalid {
-        message: "an identifier is one word, such as oclc:1, so {word} isn't allowed here",
-      }
+    if word.starts_with("#") and not (has_identifiers and looks_like_part_of_identifier(word)) {
+      break
     }
 
     words.push(word)
@@ -109,17 +108,32 @@ fn words_before_comment(line: Str) -> List<Text> {
   words
 }
 
+fn check_word(word: Str, has_identifiers: Bool) {
+  // This comes first, since the next complaint repeats the word, which has to be safe to print.
+  if word.chars.any(char => char.is_unsafe_to_print()) {
+    fail Invalid { message: "a word has a control character in it" }
+  }
+
+  if has_identifiers and looks_like_part_of_identifier(word) {
+    fail Invalid {
+      message: "an identifier is one word, such as oclc:1, so {word} isn't allowed here",
+    }
+  }
+}
+
 // As in `"OCLC 1"` or `OCLC #1`. What's left of those would link unrelated records.
 fn looks_like_part_of_identifier(word: Str) -> Bool {
   word.bytes is ['"', ..] | ['#', '0'..='9', ..]
 }
+
+fn to_identifiers(words: [Str]) -> List<Identifier> { words.map(word => "{word}") }
 
 fn parse_number(word: Str) -> u32 {
   if word.to_u64() is some(wide) and u32.of(wide) is some(number) { return number }
   fail Invalid { message: "\"{word}\" isn't a number from 0 to {u32.max_value()}" }
 }
 
-fn Parser.declare_node(edit self, name: Text, capacity: Size) {
+fn Parser.declare_node(edit self, name: Str, capacity: Size) {
   if not @actions.is_empty() { fail Invalid { message: "the nodes have to come first" } }
   if @capacities.has(name) {
     fail Invalid { message: "there's already a node \"{name}\"" }
@@ -159,24 +173,25 @@ fn Parser.record_named(self, id: Str) -> edit Added fails Invalid {
   @added.get(id) else fail Invalid { message: "no record \"{id}\" has been added" }
 }
 
-fn Parser.add(edit self, id: RecordId, via: NodeId, identifiers: [Identifier]) {
+fn Parser.add(edit self, id: Str, via: NodeId, words: [Str]) {
   if @added.has(id) {
     fail Invalid { message: "there's already a record \"{id}\"" }
   }
 
-  record = Record { id, identifiers }
+  record = Record { id, identifiers: to_identifiers(words) }
   @added[id] = Added { via, version: record.version }
   @actions.push(:add(record, via))
 }
 
-fn Parser.correct(edit self, id: RecordId, identifiers: [Identifier]) {
+fn Parser.correct(edit self, id: Str, words: [Str]) {
   edit added = @record_named(id)
   added.version += 1
-  action = Action.correct(Record { id, identifiers, version: added.version }, added.via)
+  record = Record { id, identifiers: to_identifiers(words), version: added.version }
+  action = Action.correct(record, added.via)
   @actions.push(action)
 }
 
-fn Parser.move(edit self, id: RecordId, node: Str) {
+fn Parser.move(edit self, id: Str, node: Str) {
   Added { via, moves, .. } = @record_named(id)
   @actions.push(:move(id, via, @node_in_service(node), moves))
   @added[id].moves += 1
