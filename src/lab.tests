@@ -3,7 +3,7 @@ import random
 import ./messages { Found, Message, Request }
 import ./model
 import ./node { Node }
-import ./placement { GroupId, NodeId, Round }
+import ./placement { GroupId, NodeId, Round, Side }
 import ./records { Record, RecordId }
 
 data Letter { from: NodeId, to: NodeId, message: Message }
@@ -36,11 +36,7 @@ pub fn Lab.add(edit self, to: NodeId, lines: Str) {
     record = parse(line)
     @catalog[record.id] = record
     @added_at[record.id] = to
-    @mail.push(Letter {
-      from: @nodes.size,
-      to,
-      message: :admit(record, Round.starting_at(to, @nodes.size)),
-    })
+    @send_from_desk(to, :admit(record, Round.starting_at(to, @nodes.size)))
   }
 }
 
@@ -48,71 +44,43 @@ pub fn Lab.correct(edit self, line: Str) {
   var record = parse(line)
   record.version = @catalog[record.id].version + 1
   @catalog[record.id] = record
-  @mail.push(Letter {
-    from: @nodes.size,
-    to: @added_at[record.id],
-    message: :about(record.id, :correct(record)),
-  })
+  @ask_about(record.id, :correct(record))
 }
 
-pub fn Lab.search(edit self, id: RecordId) {
-  @mail.push(Letter {
-    from: @nodes.size,
-    to: @added_at[id],
-    message: :about(id, :search(@nodes.size, 0)),
-  })
-}
+pub fn Lab.search(edit self, id: RecordId) { @ask_about(id, :search(@desk(), 0)) }
 
 pub fn Lab.move(edit self, id: RecordId, to: NodeId) {
-  request = Request.move(to, @move_counts.get_or_insert(id, 0))
-  @move_counts[id] += 1
-  @mail.push(Letter { from: @nodes.size, to: @added_at[id], message: :about(id, request) })
+  number = @move_counts.get(id) else 0
+  @move_counts[id] = number + 1
+  @ask_about(id, :move(to, number))
 }
 
-pub fn Lab.resize(edit self, to: NodeId, capacity: Size) {
-  @mail.push(Letter { from: @nodes.size, to, message: :resize(capacity) })
+pub fn Lab.resize(edit self, to: NodeId, capacity: Size) { @send_from_desk(to, :resize(capacity)) }
+
+pub fn Lab.drain(edit self, to: NodeId) { @send_from_desk(to, :drain) }
+
+fn Lab.desk(self) -> NodeId { @nodes.size }
+
+fn Lab.ask_about(edit self, id: RecordId, take request: Request) {
+  @send_from_desk(@added_at[id], :about(id, request))
 }
 
-pub fn Lab.drain(edit self, to: NodeId) {
-  @mail.push(Letter { from: @nodes.size, to, message: :drain })
+fn Lab.send_from_desk(edit self, to: NodeId, take message: Message) {
+  @mail.push(Letter { from: @desk(), to, message })
 }
 
+// Hands a letter to its node, and checks the rules.
 fn Lab.deliver(edit self, at: Int) {
   letter = @mail.remove(at)
-  var sent_from = @mail.size
-  next_to_leave = leaving_order(@nodes[letter.to]).first()
-  committed = @commitments(letter.to)
+  before = @standing(letter.to)
   step = @nodes[letter.to].receive(letter.message)
-  for sent in step.sends {
-    match sent.message {
-      :found(found) => @take_answer(found, letter.to)
-      else => @mail.push(Letter { from: letter.to, to: sent.to, message: sent.message })
-    }
-  }
-
-  // An invitation is answered with the whole group that's next to leave, or with no group.
-  if letter.message is :invite(side, _) and @mail[sent_from].message is not :decline(_, _) {
-    expect @mail[sent_from].message.cargo_ids().sorted() == next_to_leave
-    expect next_to_leave?.size == side.size
-  }
-
-  // A move is accepted just if the record's whole group fits, and nothing else comes of asking.
-  if letter.message is :take_in(id, side) {
-    ids = @nodes[letter.from].shelf.ids_in(side.group)
-    expect ids.has(id) and ids.size == side.size
-    expect step.sends.size == 1 and step.sends[0].to == letter.from
-    if committed + ids.size <= @nodes[letter.to].capacity {
-      expect step.sends[0].message is :fetch(group, _) and group == side.group
-    } else {
-      expect step.sends[0].message == :release(side.group)
-    }
-
-    // A merger's rule about who moves doesn't apply to that answer.
-    sent_from += 1
+  replies = step.sends.map(sent => Letter { from: letter.to, to: sent.to, message: sent.message })
+  for reply in replies {
+    if reply.message is :found(found) { @take_answer(found, reply.from) } else { @mail.push(reply) }
   }
 
   @expect_each_record_once()
-  for sent_at in sent_from..@mail.size { @expect_fair(sent_at) }
+  @expect_right_replies(letter, before, replies)
   @expect_within_capacity(letter)
   expect_connected_groups(@nodes[letter.to])
 }
@@ -215,13 +183,59 @@ fn Lab.commitments(self, node: NodeId) -> Int {
   })
 }
 
+// What a node's replies are judged by, as it was before the letter came.
+data Standing { next_to_leave: List<RecordId>?, room: Int }
+
+fn Lab.standing(self, node: NodeId) -> Standing {
+  Standing {
+    next_to_leave: leaving_order(@nodes[node]).first(),
+    room: @nodes[node].capacity - @commitments(node),
+  }
+}
+
+fn Lab.expect_right_replies(edit self, letter: Letter, before: Standing, replies: [Letter]) {
+  match letter.message {
+    :take_in(id, side) => @expect_move_judged(id, side, letter.from, before, replies)
+    :invite(side, _) => {
+      expect_invitation_answered(side, before, replies[0].message)
+      for reply in replies { @expect_fair(reply) }
+    }
+    else => for reply in replies { @expect_fair(reply) }
+  }
+}
+
+// A move is accepted just if the record's whole group fits, and nothing else comes of asking.
+fn Lab.expect_move_judged(
+  self,
+  id: RecordId,
+  side: Side,
+  asker: NodeId,
+  before: Standing,
+  replies: [Letter],
+) {
+  ids = @nodes[asker].shelf.ids_in(side.group)
+  expect ids.has(id) and ids.size == side.size
+  expect replies.size == 1 and replies[0].to == asker
+  if ids.size <= before.room {
+    expect replies[0].message is :fetch(group, _) and group == side.group
+  } else {
+    expect replies[0].message == :release(side.group)
+  }
+}
+
+// An invitation is answered with the whole group that's next to leave, or with no group.
+fn expect_invitation_answered(side: Side, before: Standing, answer: Message) {
+  if answer is :decline(_, _) { return }
+  expect answer.cargo_ids().sorted() == before.next_to_leave
+  expect before.next_to_leave?.size == side.size
+}
+
 fn is_offer_from(node: NodeId, message: Message) -> Bool {
   message is :find_home(side, _) | :invite(side, _) and side.node == node
 }
 
 // Judges a node's decision about a merger or an offer by the groups' true sizes at this moment.
-fn Lab.expect_fair(edit self, at: Int) {
-  sent = @mail[at]
+fn Lab.expect_fair(edit self, sent: Letter) {
   match sent.message {
     :find_host(merger, round) if round.refusals > 0 => {
       sides = [merger.larger, merger.smaller]
