@@ -4,6 +4,36 @@ import ./model
 import ./records { Record, RecordId }
 import ./scenario { Scenario }
 
+// Plays a scenario to its end, and calls `watch` after each thing that happens.
+fn play<E>(plan: Scenario, faults: Faults, seed: Int, watch: fn(Cluster) fails E) -> Cluster {
+  var cluster = Cluster(plan.nodes, faults, seed)
+  cluster.run(plan.actions, watch)
+  cluster
+}
+
+fn settle(text: Str, faults: Faults = Faults {}, seed: Int = 1) -> Cluster {
+  play(scenario.parse(text), faults, seed, _ => {})
+}
+
+// Plays the scenario, but gives up once more than `limit` things have happened.
+fn play_within(limit: Int, plan: Scenario, faults: Faults, seed: Int) {
+  var happenings = 0
+  cluster = play(plan, faults, seed, _ => {
+    happenings += 1
+    expect happenings <= limit
+  })
+
+  expect audit.find_fault(cluster, plan.actions) is none
+}
+
+fn lone_node(faults: Faults, seed: Int) -> Cluster {
+  Cluster([NodeSpec { name: "a", capacity: 1 }], faults, seed)
+}
+
+// Heavier loss only makes a run longer. The test that the network really does lose packets tries
+// the heaviest.
+type Rate = Int where 0 <= it <= 40
+
 fn random_scenario(seed: Int) -> Scenario {
   var rng = random.new(seed), text = "", added = 0
   node_count = rng.between(1, 4)
@@ -63,10 +93,6 @@ fn Cluster.census(self) -> List<RecordId> {
   found.sorted()
 }
 
-// Heavier loss only makes a run longer. The test that the network really does lose packets tries
-// the heaviest.
-type Rate = Int where 0 <= it <= 40
-
 test "whatever goes wrong, each record is always in one place, and the groups end up right" (
   seed: Int,
   loss: Rate,
@@ -76,9 +102,8 @@ test "whatever goes wrong, each record is always in one place, and the groups en
 ) {
   plan = random_scenario(seed)
   latest = latest_records(plan.actions)
-  var cluster = Cluster(plan.nodes, Faults { loss, repeats, max_delay, crashes }, seed), added = 0
-  var moves_ended = 0
-  cluster.run(plan.actions, state => {
+  var added = 0, moves_ended = 0
+  cluster = play(plan, Faults { loss, repeats, max_delay, crashes }, seed, state => {
     moves_ended += state.news.count(((_, event)) => {
       event is :accepted_move(_, _) | :refused_move(_, _) | :needless_move(_) | :dropped_move(_, _)
     })
@@ -162,9 +187,7 @@ test "whatever goes wrong, groups leave in the model's order, for the model's ho
     text += "settle\nresize n{last} 99\nsettle\ndrain n{giver}\n"
   }
 
-  plan = scenario.parse(text)
-  var cluster = Cluster(plan.nodes, Faults { loss, repeats, max_delay, crashes }, seed)
-  cluster.run(plan.actions, _ => {})
+  cluster = settle(text, Faults { loss, repeats, max_delay, crashes }, seed)
   for at, node in cluster.nodes {
     expect node.shelf.groups().map(group => node.shelf.ids_in(group).sorted()).sorted()
       == places[at].groups.map(group => group.sorted()).sorted()
@@ -219,10 +242,8 @@ test "whatever goes wrong, a record's moves take effect in order, and its latest
 ) {
   plan = tug_of_war(seed, has_links, is_full.map(full => if full { Size(0) } else { 9 }))
   var to_come = move_targets(plan.actions), under_way = Set<RecordId>()
-  var cluster = Cluster(plan.nodes, Faults { loss, repeats, max_delay, crashes }, seed)
-  cluster.run(
-    plan.actions,
-    state => for (node, event) in state.news {
+  cluster = play(plan, Faults { loss, repeats, max_delay, crashes }, seed, state => {
+    for (node, event) in state.news {
       if event is :accepted_move(id, _) | :refused_move(id, _) | :needless_move(id) {
         // A move that has begun finishes first. Those that this one has overtaken are too late now.
         expect not under_way.has(id) and to_come[id].has(node)
@@ -231,8 +252,8 @@ test "whatever goes wrong, a record's moves take effect in order, and its latest
 
       if event is :accepted_move(id, _) { under_way.add(id) }
       if event is :shipped(ids, _) { under_way.retain(id => not ids.has(id)) }
-    },
-  )
+    }
+  })
 
   expect to_come.all((_, nodes) => nodes.is_empty()) and cluster.is_idle()
 
@@ -262,9 +283,8 @@ test "whatever goes wrong, no search is given an answer from before its line" (
   }
 
   plan = scenario.parse(text)
-  var cluster = Cluster(plan.nodes, Faults { loss, repeats, max_delay, crashes }, seed)
   var sizes_when_asked = List.filled(asked_at.size, 0)
-  cluster.run(plan.actions, state => {
+  cluster = play(plan, Faults { loss, repeats, max_delay, crashes }, seed, state => {
     if state.groups().first_where(group => group.any(record => record.id == "x")) is some(group) {
       for at, time in asked_at {
         if state.now <= time { sizes_when_asked[at] = group.size }
@@ -278,25 +298,20 @@ test "whatever goes wrong, no search is given an answer from before its line" (
 
 test "a slow search holds up no other" {
   plan = scenario.parse("node a 9\nnode b 9\nadd x a\nadd y b\ncrash a 500\nsearch x\nsearch y")
-  var cluster = Cluster(plan.nodes, Faults {}, 1)
-  cluster.run(plan.actions, state => { expect state.now < 10 or not state.answers.is_empty() })
+  cluster =
+    play(plan, Faults {}, 1, state => { expect state.now < 10 or not state.answers.is_empty() })
+
   expect cluster.answers.map(found => found.record) == ["x", "y"]
 }
 
 test "the network really does lose, repeat and reorder packets, but only if it's told to" {
   plan = random_scenario(1)
-  var rough = Cluster(plan.nodes, Faults { loss: 99, repeats: 50, max_delay: 9 }, 1)
-  rough.run(plan.actions, _ => {})
+  rough = play(plan, Faults { loss: 99, repeats: 50, max_delay: 9 }, 1, _ => {})
   expect rough.totals.lost > 0 and rough.totals.repeated > 0 and rough.totals.reordered > 0
 
-  var calm = Cluster(plan.nodes, Faults {}, 1)
-  calm.run(plan.actions, _ => {})
+  calm = play(plan, Faults {}, 1, _ => {})
   expect calm.totals.lost == 0 and calm.totals.repeated == 0 and calm.totals.reordered == 0
   expect calm.census() == rough.census()
-}
-
-fn lone_node(faults: Faults, seed: Int) -> Cluster {
-  Cluster([NodeSpec { name: "a", capacity: 1 }], faults, seed)
 }
 
 test "a packet that's counted as lost never arrives, and a repeated one arrives twice" (
@@ -325,7 +340,7 @@ test "a random crash comes after the step is saved, and may stop its packets fro
 }
 
 test "a merger finishes, whenever either node crashes" {
-  plan = scenario.parse("""
+  cluster = settle("""
     node a 9
     node b 9
     add p a x
@@ -336,8 +351,6 @@ test "a merger finishes, whenever either node crashes" {
     crash {each("a", "b")} 100
     """)
 
-  var cluster = Cluster(plan.nodes, Faults {}, 1)
-  cluster.run(plan.actions, _ => {})
   expect cluster.groups().size == 1 and cluster.nodes[0].shelf.record_count() == 3
 }
 
@@ -380,20 +393,10 @@ test "a drained node asks again before its last resort, if room has appeared mea
 
 test "a node does nothing until the longest of its outages is over" {
   plan = scenario.parse("node a 9\ncrash a 100\ncrash a 10\nadd p a")
-  var cluster = Cluster(plan.nodes, Faults {}, 1)
-  cluster.run(plan.actions, state => { expect state.now >= 100 or state.groups().is_empty() })
+  cluster =
+    play(plan, Faults {}, 1, state => { expect state.now >= 100 or state.groups().is_empty() })
+
   expect cluster.groups().size == 1
-}
-
-// Plays the scenario, but gives up once more than `limit` things have happened.
-fn play_within(limit: Int, plan: Scenario, faults: Faults, seed: Int) {
-  var cluster = Cluster(plan.nodes, faults, seed), happenings = 0
-  cluster.run(plan.actions, _ => {
-    happenings += 1
-    expect happenings <= limit
-  })
-
-  expect audit.find_fault(cluster, plan.actions) is none
 }
 
 test "the longest outage is quick to simulate" {
@@ -422,13 +425,15 @@ test "a run's work doesn't grow with its outages, its pauses or the network's de
 
 test "a node that's down doesn't hold up the resends to others" (seed: Int) {
   plan = scenario.parse("node a 9\nnode b 9\ncrash a 1000000\nadd p a\nwait 50\nadd q b")
-  var cluster = Cluster(plan.nodes, Faults { loss: 40 }, seed)
-  cluster.run(plan.actions, state => { expect state.now < 1000 or not state.groups().is_empty() })
+  cluster = play(plan, Faults { loss: 40 }, seed, state => {
+    expect state.now < 1000 or not state.groups().is_empty()
+  })
+
   expect cluster.groups().size == 2
 }
 
 test "a crash loses the messages that had come early" {
-  var cluster = Cluster([NodeSpec { name: "a", capacity: 1 }], Faults {}, 1), wire = List<Packet>()
+  var cluster = lone_node(Faults {}, 1), wire = List<Packet>()
   packets = List.filled_by(2, n => Packet { from: 1, to: 0, body: :numbered(n, :release(n)) })
   expect cluster.machines[0].transport.receive(packets[1], edit wire).is_empty()
   cluster.crash(0, 0)
@@ -436,9 +441,9 @@ test "a crash loses the messages that had come early" {
 }
 
 test "the final check notices a lock, a message, a search or a record that's left over" {
-  actions = scenario.parse("node a 9\nnode b 9\nadd p a x\nsearch p").actions
-  var settled = Cluster(List.filled(2, NodeSpec { name: "n", capacity: 9 }), Faults {}, 1)
-  settled.run(actions, _ => {})
+  text = "node a 9\nnode b 9\nadd p a x\nsearch p"
+  actions = scenario.parse(text).actions
+  settled = settle(text)
   expect audit.find_fault(settled, actions) is none
 
   // The node locks the group and proposes a merger, but the proposal is never sent.
@@ -460,13 +465,6 @@ test "the final check notices answers that have changed places, even for one rec
   var cluster = settle(text)
   cluster.answers.swap(0, 1)
   expect audit.find_fault(cluster, scenario.parse(text).actions) == :unanswered_search
-}
-
-fn settle(text: Str) -> Cluster {
-  plan = scenario.parse(text)
-  var cluster = Cluster(plan.nodes, Faults {}, 1)
-  cluster.run(plan.actions, _ => {})
-  cluster
 }
 
 test "the final check notices room that a node over capacity should have used" {
