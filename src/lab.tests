@@ -24,6 +24,25 @@ pub fn Lab.new(capacities: [Size]) -> Lab {
   Lab { nodes: List.filled_by(capacities.size, id => Node(id, capacities.size, capacities[id])) }
 }
 
+// Node 0 has a group of two and node 1 has a group of three.
+pub fn two_groups(capacities: [Size]) -> Lab {
+  var lab = Lab(capacities)
+  lab.add(0, "a x, b x")
+  lab.add(1, "c y, d y, e y")
+  lab.settle()
+  lab
+}
+
+// Node 0 of two, with these records, which all have the identifier x.
+pub fn node_holding(ids: [RecordId], capacity: Size) -> Node {
+  var node = Node(0, 2, capacity)
+  for id in ids {
+    _ = node.receive(:admit(Record { id, identifiers: ["x"] }, Round.starting_at(0, 2)))
+  }
+
+  node
+}
+
 // `line` is the record's id and then its identifiers.
 fn parse(line: Str) -> Record {
   words = line.words().map(word => "{word}")
