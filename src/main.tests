@@ -8,6 +8,22 @@ fn with_tool(scene: fn()) {
   scenarios.run(main, autostart: false, files: [("library.txt", library)], scene)
 }
 
+// Runs a scenario with `--brief`, and returns the report up to its line about the final check.
+fn brief(input: Str, options: Str = "") -> Text {
+  result = run_command("run - --brief {options}".trim(), input: input)
+  expect result.exit_code == 0
+  checked = "\n\nChecked: each record is listed once, and the groups match the identifiers\n"
+  result.stdout.strip_suffix(checked) else result.stdout
+}
+
+// The trace's lines, without their times.
+fn story(input: Str) -> List<Text> {
+  output = run_command("run - --trace {calm}", input: input).stdout
+  output.cut_text("\n\n").0.lines().map(line => "{line[8..]}")
+}
+
+// --- The report and the options
+
 test "reports the groups, their homes and the travel" with scenarios {
   with_tool(() => {
     result = run_command("run library.txt --seed {each(1..4)}")
@@ -70,13 +86,7 @@ test "says which node is over capacity, and counts each trip of a record" with s
   })
 }
 
-// Runs a scenario with `--brief`, and returns the report up to its line about the final check.
-fn brief(input: Str, options: Str = "") -> Text {
-  result = run_command("run - --brief {options}".trim(), input: input)
-  expect result.exit_code == 0
-  checked = "\n\nChecked: each record is listed once, and the groups match the identifiers\n"
-  result.stdout.strip_suffix(checked) else result.stdout
-}
+// --- Mergers and corrections
 
 test "the larger group moves to the smaller's node if its own lacks room" with scenarios {
   with_tool(() => {
@@ -255,6 +265,8 @@ test "a record's last correction wins, and so does a node's last resize" with sc
       """
   })
 }
+
+// --- Making room and draining
 
 test "an unrelated group moves to make room for a merger" with scenarios {
   with_tool(() => {
@@ -487,6 +499,8 @@ test "a drained node is never the last resort for a new record" with scenarios {
   })
 }
 
+// --- Moves
+
 test "a record is moved by hand, and is found in its new home" with scenarios {
   with_tool(() => {
     expect brief("""
@@ -712,89 +726,71 @@ test "a later move is judged after one that has begun, and may be turned down" w
   })
 }
 
-test "refuses a move of a record that hasn't been added, or to a node that's unknown or drained"
-    with scenarios {
-  (lines, complaint) = each(
-    ("move x b\nadd x a", `line 3: no record "x" has been added`),
-    ("add x a\nmove x c", `line 4: there's no node "c"`),
-    ("add x a\ndrain b\nmove x b", `line 5: node "b" is already drained`),
-  )
+// --- Searches
 
+test "reports what searches found" with scenarios {
+  input = "node a 9\nnode b 9\nadd p a x\nadd q b x\nsearch q\nsettle\nsearch q"
   with_tool(() => {
-    expect run_command("run - --brief", input: "node a 2\nnode b 2\n{lines}\n")
-      == CommandResult { exit_code: 2, stderr: "editions: {complaint}\n" }
+    expect run_command("run - {calm}", input: input).stdout.starts_with("""
+      Search  Answered by  Result
+      q       b            q
+      q       a            p q
+
+      Home
+      """)
   })
 }
 
-test "refuses an identifier that's written as two words" with scenarios {
-  (lines, number, word) = each(
-    ("add x a OCLC #1\nadd y a OCLC #2", 2, "#1"),
-    ("add x a \"OCLC 1\"\nadd y a \"OCLC 2\"", 2, "\"OCLC"),
-    ("add x a oclc:1\ncorrect x \"OCLC 1\"", 3, "\"OCLC"),
-  )
-
-  complaint = "an identifier is one word, such as oclc:1, so {word} isn't allowed here"
+test "searches are listed in the order of their lines, though one node is slow" with scenarios {
   with_tool(() => {
-    expect run_command("run - --brief", input: "node a 9\n{lines}\n")
-      == CommandResult { exit_code: 2, stderr: "editions: line {number}: {complaint}\n" }
+    expect brief("""
+      node a 9
+      node b 9
+      add x a
+      add y b j
+      add z b j
+      settle
+      crash a 500
+      search x
+      search z
+      wait 100
+      search x
+      search y
+      """)
+      == """
+        Search  Answered by  Result
+        x       a            x
+        z       b            y z
+        x       a            x
+        y       b            y z
+
+        Home  Size  Group
+        a        1  x
+        b        2  y z
+
+        Node  Records  Capacity
+        a           1         9
+        b           2         9
+
+        Traveled: 0 records, making 0 trips in 0 parcels
+        """
   })
 }
 
-test "other comments may hold any words, and an identifier may have a # inside it" with scenarios {
-  input = "#1 spare\r\nnode a 9 #2\r\nadd x a call#2 # 1 \"OCLC 1\" #3\r\n"
-    + "add y a call#2 #note\r\nadd z a call#3\r\n"
+test "a late answer stays in its own row, and doesn't read as a split" with scenarios {
+  input = "node a 9\nnode b 9\nadd x a i\nadd y b j\nadd z b j\nsettle\n"
+    + "search x\nwait 10\ncorrect x j\nwait 50\nsearch x"
   with_tool(() => {
-    expect brief(input) == """
-      Home  Size  Group
-      a        2  x y
-      a        1  z
+    expect brief(input, "--seed 112 --loss 40").starts_with("""
+      Search  Answered by  Result
+      x       a            x
+      x       b            x y z
 
-      Node  Records  Capacity
-      a           3         9
-
-      Traveled: 0 records, making 0 trips in 0 parcels
-      """
+      """)
   })
 }
 
-test "refuses a file with mixed line endings" with scenarios {
-  (input, number) = each(
-    ("node a 9\nadd x a i\radd y a j\r", 2),
-    ("node a 9\nadd x a i\n# page two\u{c}add y a j\n", 3),
-  )
-
-  complaint = "a line can only end with a line feed, or a carriage return and a line feed"
-  with_tool(() => {
-    expect run_command("run - --brief", input: input)
-      == CommandResult { exit_code: 2, stderr: "editions: line {number}: {complaint}\n" }
-  })
-}
-
-test "refuses bad input" with scenarios {
-  with_tool(() => {
-    expect run_command("run -", input: "node a 1\nadd r b")
-      == CommandResult { exit_code: 2, stderr: "editions: line 2: there's no node \"b\"\n" }
-    expect run_command("run - --brief", input: "node a 2\nnode b 2\ndrain a\ndrain b\n")
-      == CommandResult {
-        exit_code: 2,
-        stderr: "editions: line 4: node \"b\" is the last one in service\n",
-      }
-
-    expect run_command("run x")
-      == CommandResult { exit_code: 2, stderr: "editions: \"x\": no such file or folder\n" }
-    write_file("latin1.txt", [0xe9])
-    expect run_command("run latin1.txt")
-      == CommandResult { exit_code: 2, stderr: "editions: the scenario isn't UTF-8\n" }
-    expect run_command("run library.txt --loss 100").exit_code == 2
-    expect run_command("run library.txt --delay 0").exit_code == 2
-  })
-}
-
-// The trace's lines, without their times.
-fn story(input: Str) -> List<Text> {
-  output = run_command("run - --trace {calm}", input: input).stdout
-  output.cut_text("\n\n").0.lines().map(line => "{line[8..]}")
-}
+// --- The trace
 
 test "the trace tells what the nodes did" with scenarios {
   with_tool(() => {
@@ -915,6 +911,42 @@ test "the trace gives each event's time, and comes before the report" with scena
   })
 }
 
+// --- Bad input
+
+test "refuses bad input" with scenarios {
+  with_tool(() => {
+    expect run_command("run -", input: "node a 1\nadd r b")
+      == CommandResult { exit_code: 2, stderr: "editions: line 2: there's no node \"b\"\n" }
+    expect run_command("run - --brief", input: "node a 2\nnode b 2\ndrain a\ndrain b\n")
+      == CommandResult {
+        exit_code: 2,
+        stderr: "editions: line 4: node \"b\" is the last one in service\n",
+      }
+
+    expect run_command("run x")
+      == CommandResult { exit_code: 2, stderr: "editions: \"x\": no such file or folder\n" }
+    write_file("latin1.txt", [0xe9])
+    expect run_command("run latin1.txt")
+      == CommandResult { exit_code: 2, stderr: "editions: the scenario isn't UTF-8\n" }
+    expect run_command("run library.txt --loss 100").exit_code == 2
+    expect run_command("run library.txt --delay 0").exit_code == 2
+  })
+}
+
+test "refuses a move of a record that hasn't been added, or to a node that's unknown or drained"
+    with scenarios {
+  (lines, complaint) = each(
+    ("move x b\nadd x a", `line 3: no record "x" has been added`),
+    ("add x a\nmove x c", `line 4: there's no node "c"`),
+    ("add x a\ndrain b\nmove x b", `line 5: node "b" is already drained`),
+  )
+
+  with_tool(() => {
+    expect run_command("run - --brief", input: "node a 2\nnode b 2\n{lines}\n")
+      == CommandResult { exit_code: 2, stderr: "editions: {complaint}\n" }
+  })
+}
+
 test "refuses to resize a drained node" with scenarios {
   with_tool(() => {
     expect run_command("run - --brief", input: "node a 2\nnode b 2\ndrain a\nadd x a\nresize a 5\n")
@@ -922,67 +954,51 @@ test "refuses to resize a drained node" with scenarios {
   })
 }
 
-test "reports what searches found" with scenarios {
-  input = "node a 9\nnode b 9\nadd p a x\nadd q b x\nsearch q\nsettle\nsearch q"
-  with_tool(() => {
-    expect run_command("run - {calm}", input: input).stdout.starts_with("""
-      Search  Answered by  Result
-      q       b            q
-      q       a            p q
+test "refuses an identifier that's written as two words" with scenarios {
+  (lines, number, word) = each(
+    ("add x a OCLC #1\nadd y a OCLC #2", 2, "#1"),
+    ("add x a \"OCLC 1\"\nadd y a \"OCLC 2\"", 2, "\"OCLC"),
+    ("add x a oclc:1\ncorrect x \"OCLC 1\"", 3, "\"OCLC"),
+  )
 
-      Home
-      """)
+  complaint = "an identifier is one word, such as oclc:1, so {word} isn't allowed here"
+  with_tool(() => {
+    expect run_command("run - --brief", input: "node a 9\n{lines}\n")
+      == CommandResult { exit_code: 2, stderr: "editions: line {number}: {complaint}\n" }
   })
 }
 
-test "searches are listed in the order of their lines, though one node is slow" with scenarios {
+test "other comments may hold any words, and an identifier may have a # inside it" with scenarios {
+  input = "#1 spare\r\nnode a 9 #2\r\nadd x a call#2 # 1 \"OCLC 1\" #3\r\n"
+    + "add y a call#2 #note\r\nadd z a call#3\r\n"
   with_tool(() => {
-    expect brief("""
-      node a 9
-      node b 9
-      add x a
-      add y b j
-      add z b j
-      settle
-      crash a 500
-      search x
-      search z
-      wait 100
-      search x
-      search y
-      """)
-      == """
-        Search  Answered by  Result
-        x       a            x
-        z       b            y z
-        x       a            x
-        y       b            y z
+    expect brief(input) == """
+      Home  Size  Group
+      a        2  x y
+      a        1  z
 
-        Home  Size  Group
-        a        1  x
-        b        2  y z
+      Node  Records  Capacity
+      a           3         9
 
-        Node  Records  Capacity
-        a           1         9
-        b           2         9
-
-        Traveled: 0 records, making 0 trips in 0 parcels
-        """
+      Traveled: 0 records, making 0 trips in 0 parcels
+      """
   })
 }
 
-test "a late answer stays in its own row, and doesn't read as a split" with scenarios {
-  input = "node a 9\nnode b 9\nadd x a i\nadd y b j\nadd z b j\nsettle\n"
-    + "search x\nwait 10\ncorrect x j\nwait 50\nsearch x"
-  with_tool(() => {
-    expect brief(input, "--seed 112 --loss 40").starts_with("""
-      Search  Answered by  Result
-      x       a            x
-      x       b            x y z
+test "refuses a file with mixed line endings" with scenarios {
+  (input, number) = each(
+    ("node a 9\nadd x a i\radd y a j\r", 2),
+    ("node a 9\nadd x a i\n# page two\u{c}add y a j\n", 3),
+  )
 
-      """)
+  complaint = "a line can only end with a line feed, or a carriage return and a line feed"
+  with_tool(() => {
+    expect run_command("run - --brief", input: input)
+      == CommandResult { exit_code: 2, stderr: "editions: line {number}: {complaint}\n" }
   })
 }
+
+// --- Generated scenarios
 
 test "a generated scenario ends with one group for each work" with scenarios {
   with_tool(() => {
