@@ -1,6 +1,8 @@
 import server/scenarios { CommandResult, run_command, write_file }
 
 const library: Str = embed "../examples/library.txt"
+const hamlet: Str = embed "../examples/hamlet.txt"
+const readme: Str = embed "../README.md"
 const calm = "--loss 0 --repeats 0 --delay 1 --crashes 0"
 const rough = "--seed 7 --loss 40 --repeats 20 --delay 50 --crashes 25"
 
@@ -23,6 +25,13 @@ fn story(input: Str) -> List<Text> {
 }
 
 // --- The report and the options
+
+test "README.md shows its scenario and the report as they are" with scenarios {
+  with_tool(() => {
+    expect readme.contains("```\n{hamlet}```")
+    expect readme.contains("```\n{run_command("run -", input: hamlet).stdout}```")
+  })
+}
 
 test "reports the groups, their homes and the travel" with scenarios {
   with_tool(() => {
