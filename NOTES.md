@@ -22,8 +22,8 @@
 ## Other rules
 - A record can lose all its identifiers, but it can't be deleted. Names and identifiers are compared
   exactly as they're spelled.
-- If no node has room for a new record, the one that it was sent to is the last resort. Passing a
-  new record on to the next node isn't counted as travel, and nor is a parcel that's sent again.
+- A full node passes a new record on to the next one with room, and is the last resort if there's
+  none. That isn't counted as travel, and nor is a parcel that's sent again.
 - If the larger group's node lacks room for a merger, the larger moves to the smaller's node. If
   that lacks room too, both move to a third node. If no node has room, the larger's node is the last
   resort, and goes over capacity. Of two groups of one size, the one on the node that was declared
