@@ -16,7 +16,7 @@ fn Node.answer_move(edit self, id: RecordId, to: NodeId, number: Size, edit work
   claim @keeps_its_records(work, old self, old work)
   claim @has_answered_move(work, old self, old work, id, to, number)
 
-  // A node remembers the number after the record has left, so such a move needn't follow it.
+  // A node remembers the number after the record has left, so an overtaken move goes no further.
   if number < @latest_move(id) {
     work.note(:dropped_move(id, to))
     return
